@@ -1,0 +1,11 @@
+// Small streets for the rules' tests, whose costs are easy to work out by hand.
+import ./layout { LaneFeet, Layout }
+import ./pavement { Life, Pavement }
+import ./street { Inspection, Street }
+
+// A side street that has just been inspected.
+pub fn side_street(life: Life, lane_feet: LaneFeet = 1000) -> Street {
+  pavement = Pavement { life }
+  layout = Layout { road: "Elm St", class: :local, lane_feet }
+  Street { layout, pavement, inspection: Inspection { found: pavement } }
+}
