@@ -1,6 +1,6 @@
 // A piece of work that's proposed for one street, with its cost and the life that it should buy.
 import ./conditions { usual_wear }
-import ./layout { StreetId, feet_per_mile }
+import ./layout { LaneFeet, StreetId, feet_per_mile }
 import ./pavement { Score }
 import ./street { Street }
 import ./treatment { Treatment, suits, treatment_for }
@@ -12,10 +12,10 @@ pub data Job {
   street: StreetId,
   treatment: Treatment,
   score: Score,
-  lane_feet: Int,
+  lane_feet: LaneFeet,
   days_bought: Int,
   idle_years: Int,
-} where lane_feet > 0 and days_bought >= 0
+} where days_bought >= 0
 
 pub fn Job.cost(self) -> Int { @treatment.price * @lane_feet }
 

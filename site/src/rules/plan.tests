@@ -1,0 +1,50 @@
+import ./pavement { Life }
+import ./samples { side_street }
+
+// These cost $105,000 to rebuild, $42,000 to repave, $13,000 to overlay and $4,000 to seal.
+const streets: List<Street> = [50, 300, 900, 400, 600].map(life => side_street(life))
+
+fn funded_streets(plan: Plan) -> List<StreetId> { plan.funded().map(job => job.street) }
+
+test "upkeep buys the most life for each dollar first" {
+  plan = Plan(streets, :upkeep, 120_000, [])
+  expect plan.queue.map(job => job.street) == [4, 3, 1, 0]
+  expect funded_streets(plan) == [4, 3, 1]
+  expect (plan.spent, plan.left_over()) == (59_000, 61_000)
+}
+
+test "worst first saves up for its next street, though it could afford better ones" {
+  plan = Plan(streets, :worst_first, 130_000, [])
+  expect plan.queue.map(job => job.street) == [0, 1, 3, 4]
+  expect funded_streets(plan) == [0] and plan.left_over() == 25_000
+}
+
+test "one dollar decides whether a job is funded" {
+  expect funded_streets(Plan(streets, :upkeep, 17_000, [])) == [4, 3]
+  expect funded_streets(Plan(streets, :upkeep, 16_999, [])) == [4]
+}
+
+test "no money, or no streets, is an empty plan" {
+  expect Plan(streets, :upkeep, 0, [0]).spent == 0
+  expect Plan([], :worst_first, 500, [0]).left_over() == 500
+}
+
+test "a granted request is paid first, and pushes other work out" {
+  expect funded_streets(Plan(streets, :upkeep, 120_000, [0])) == [0, 4]
+}
+
+test "a grant is ignored if it's too dear, repeated, or for a street that needs nothing" {
+  plan = Plan(streets, :upkeep, 100_000, [0, 1, 1, 2, 77, -1])
+  expect plan.granted == [1] and funded_streets(plan) == [1, 4, 3]
+}
+
+test "of two equal streets, the one that has waited longer goes first" {
+  tied = [side_street(0), Street { ..side_street(0), idle_years: 9 }]
+  expect funded_streets(Plan(tied, :worst_first, 105_000, [])) == [1]
+}
+
+test "every grant that a plan accepts is funded" (lives: List<Life>, asked: List<u8>, money: u16) {
+  town = lives.map(life => side_street(life))
+  plan = Plan(town, :upkeep, Int(money) * 10, asked.map(id => Int(id % 8)))
+  expect plan.granted.all(id => plan.funded_job(id) is not none)
+}
