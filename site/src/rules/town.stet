@@ -1,0 +1,54 @@
+// One town, and one year in its life.
+import ./conditions { Conditions, YearNumber }
+import ./layout { StreetId }
+import ./plan { Dollars, Plan, Policy, total_cost }
+import ./street { Street }
+
+pub data Town { streets: List<Street>, savings: Dollars = 0 }
+
+// All that a year brings a town from outside, which it has no say in.
+pub data Given { year: YearNumber, budget: Dollars, conditions: Conditions }
+
+pub fn Town.propose(self, policy: Policy, budget: Dollars, granted: [StreetId]) -> Plan {
+  Plan(@streets, policy, budget + @savings, granted)
+}
+
+pub type TownYear {
+  pub readonly given: Given,
+  pub readonly policy: Policy,
+  pub readonly before: Town,
+  pub readonly plan: Plan,
+  pub readonly after: Town,
+}
+  // Spending never exceeds the year's budget plus savings, and every other dollar is saved.
+  claim @plan.spent <= @given.budget + @before.savings
+  claim @after.savings == @before.savings + @given.budget - total_cost(@plan.funded())
+  claim @plan.available == @given.budget + @before.savings
+  // Each job suits its street's last inspection, and the jobs are in the policy's order.
+  claim @plan.is_for(@before.streets) and @plan.is_ranked_by(@policy)
+  // A street gets the work that was paid for and the year's wear, and nothing else.
+  claim @after.streets.size == @before.streets.size
+  claim every id in 0..@before.streets.size {
+    @after.streets[id] == after_year(id, @before.streets[id], @plan, @given)
+  }
+  // No street gets better unless the town has paid for work on it.
+  claim every id in 0..@before.streets.size {
+    @after.streets[id].pavement.life <= @before.streets[id].pavement.life
+      or @plan.funded().any(job => job.street == id)
+  }
+
+pub fn TownYear.new(town: Town, policy: Policy, given: Given, granted: [StreetId]) -> TownYear {
+  claim result.before == town and result.policy == policy and result.given == given
+  claim every id in result.plan.granted { granted.has(id) }
+
+  plan = town.propose(policy, given.budget, granted)
+  var streets = List<Street>()
+  for id, street in town.streets { streets.push(after_year(id, street, plan, given)) }
+
+  TownYear { given, policy, before: town, after: Town { streets, savings: plan.left_over() }, plan }
+}
+
+// The crews work in summer, before the winter has its turn.
+fn after_year(id: StreetId, street: Street, plan: Plan, given: Given) -> Street {
+  street.treated(plan.funded_job(id)?.treatment).aged(id, given.year, given.conditions)
+}
