@@ -1,0 +1,53 @@
+// The figures that sum up a town, and a run.
+import ./conditions { Winter }
+import ./pavement { Grade }
+import ./plan { Policy }
+import ./run { Run }
+import ./town { Town, TownYear }
+import ./treatment { Treatment }
+
+// The streets' true score, where a street counts by its size, to the nearest whole number.
+pub fn average_score(town: Town) -> Int {
+  size = town.streets.sum(street => street.layout.lane_feet)
+  if size == 0 { return 0 }
+  (town.streets.sum(street => street.pavement.score() * street.layout.lane_feet) + size / 2) / size
+}
+
+pub fn count_graded(town: Town, grade: Grade) -> Int {
+  town.streets.count(street => street.pavement.grade() == grade)
+}
+
+pub fn count_bad(town: Town) -> Int { count_graded(town, :poor) + count_graded(town, :failed) }
+
+// What it would cost to repave every poor street and rebuild every failed one.
+pub fn backlog(town: Town) -> Int {
+  town.streets.sum(street => match street.pavement.grade() {
+    :poor => Treatment.repave.price * street.layout.lane_feet
+    :failed => Treatment.rebuild.price * street.layout.lane_feet
+    else => 0
+  })
+}
+
+pub fn count_potholes(year: TownYear) -> Int {
+  winter = year.given.conditions.winter
+  year.after.streets.sum(street => winter.potholes(street.layout, street.pavement))
+}
+
+pub fn spent_on(year: TownYear, treatment: Treatment) -> Int {
+  year.plan.funded().sum(job => if job.treatment == treatment { job.cost() } else { 0 })
+}
+
+// Where a town stands after some years. The potholes and the spending are totals for them all.
+pub data Standing { score: Int, bad_streets: Int, backlog: Int, potholes: Int, spent: Int }
+
+pub fn standing(run: Run, policy: Policy, years: Int) -> Standing {
+  town = run.town(policy, years)
+  played = run.years[..years]
+  Standing {
+    score: average_score(town),
+    bad_streets: count_bad(town),
+    backlog: backlog(town),
+    potholes: played.sum(year => count_potholes(year.of(policy))),
+    spent: played.sum(year => year.of(policy).plan.spent),
+  }
+}

@@ -1,0 +1,39 @@
+import ./conditions { Conditions }
+import ./run { Decision }
+import ./samples { side_street }
+import ./town { Given }
+
+// These score 14, 44, 76 and 100.
+const hamlet = Town {
+  streets: [side_street(100, 4000), side_street(300), side_street(600, 2000), side_street(1000)],
+}
+
+test "a large street counts for more in the average" {
+  expect average_score(hamlet) == (14 * 4 + 44 + 76 * 2 + 100) / 8
+  expect average_score(Town { streets: [] }) == 0
+}
+
+test "the backlog is the cost of the poor and the failed streets" {
+  expect count_bad(hamlet) == 2
+  expect backlog(hamlet) == 4000 * 105 + 1000 * 42
+}
+
+test "a year's potholes are counted after its work and its winter" {
+  given = Given { year: 1, budget: 50_000, conditions: Conditions { winter: :hard } }
+  year = TownYear(hamlet, :upkeep, given, [])
+  expect Treatment.all.map(treatment => spent_on(year, treatment)) == [8000, 0, 42_000, 0]
+
+  // Only the failed street is left cracked. It has 47 points of life, and so scores 6.
+  expect count_potholes(year) == 64 * 64 * 42 * 4000 / 20_000_000
+}
+
+test "a standing adds up only the years so far" {
+  var run = Run(1, hamlet)
+  for budget in [8000, 0, 900_000] { run.advance(Decision { budget }) }
+
+  expect standing(run, :upkeep, 0).spent == 0 and standing(run, :upkeep, 0).potholes == 0
+  expect standing(run, :upkeep, 2).spent == 8000
+  expect standing(run, :worst_first, 2).spent == 0
+  expect standing(run, :upkeep, 2).potholes
+    == count_potholes(run.years[0].upkeep) + count_potholes(run.years[1].upkeep)
+}
