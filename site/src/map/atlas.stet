@@ -31,7 +31,7 @@ pub const roads: List<Road> = [
   road("Church Ave", :local, [(146, 62), (142, 150), (140, 242), (142, 334), (150, 426)]),
   road("River Rd", :local, [(326, 54), (338, 142), (344, 236), (326, 328), (312, 420)]),
   road("Larch Loop", :local, [(484, 44), (562, 40), (596, 108), (566, 230)]),
-  road("Heron Way", :local, [(464, 326), (540, 312), (606, 328)]),
+  road("Heron Ln", :local, [(464, 326), (540, 312), (606, 328)]),
   road("Fox Hollow", :local, [(566, 230), (540, 312), (548, 418)]),
   road("School St", :collector, [
     (52, 156), (142, 150), (234, 146), (338, 142), (482, 134), (596, 108),

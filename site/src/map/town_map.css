@@ -1,0 +1,18 @@
+.map {
+  --snow: 0%;
+  display: block;
+  width: 100%;
+  user-select: none;
+}
+.after-hard { --snow: 60%; }
+.after-brutal { --snow: 100%; }
+
+.class-local { --road-width: 10px; }
+.class-collector { --road-width: 12px; }
+.class-arterial { --road-width: 16px; }
+
+.curb, .street path { fill: none; stroke-linecap: round; stroke-linejoin: round; }
+.curb { stroke: var(--curb); stroke-width: calc(var(--road-width) + 4px); }
+.surface { stroke: var(--grade); stroke-width: var(--road-width); transition: stroke 0.5s; }
+.cracks { stroke: #2a1608; stroke-opacity: 0.5; stroke-width: 0.9; }
+.potholes { stroke: #1c0d08; stroke-width: 4; }

@@ -1,0 +1,29 @@
+.towns { display: grid; grid-template-columns: 1fr 1fr; gap: var(--gutter); }
+.town { padding: 0; overflow: hidden; border-top: 4px solid var(--town); }
+
+header { display: flex; flex-wrap: wrap; align-items: baseline; gap: 0 0.6rem; padding: 0.5rem 0.85rem; }
+h2 { color: var(--town); font-size: 1.25rem; }
+header p { color: var(--muted-foreground); font-size: 0.85rem; }
+
+.grade-bar { display: flex; height: 1.1rem; font-size: 0.7rem; font-weight: 600; line-height: 1.1rem; }
+.grade-bar span {
+  flex-basis: 0;
+  overflow: hidden;
+  background: var(--grade);
+  color: var(--on-grade);
+  text-align: center;
+  transition: flex-grow 0.5s;
+}
+
+dl { display: grid; grid-template-columns: repeat(4, 1fr); gap: 0.4rem; margin: 0; padding: 0.55rem 0.85rem 0.65rem; }
+dl div { display: flex; flex-direction: column-reverse; justify-content: start; }
+dt { color: var(--muted-foreground); font-size: 0.75rem; font-weight: 400; }
+dd { margin: 0; font-size: 1.45rem; font-weight: 700; font-variant-numeric: tabular-nums; line-height: 1.2; }
+
+.legend { display: flex; flex-wrap: wrap; gap: 0.2rem 0.9rem; margin: 0; padding: 0; list-style: none; font-size: 0.8rem; }
+.legend li { display: flex; align-items: center; gap: 0.3rem; margin: 0; }
+.legend li[class*="grade-"]::before { content: ""; width: 1rem; height: 0.5rem; border-radius: 1rem; background: var(--grade); }
+
+@media (max-width: 640px) {
+  .towns { grid-template-columns: 1fr; }
+}

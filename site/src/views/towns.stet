@@ -1,0 +1,54 @@
+// The two towns side by side, each with its map and its headline figures.
+import ../map/town_map { TownMap }
+import ../rules/figures
+import ../rules/pavement { Grade }
+import ../rules/plan { Policy }
+import ../state
+import ../words
+
+pub view Towns() {
+  <div class="towns">
+    for policy in Policy.all { <TownCard policy={policy}/> }
+  </div>
+  <ul class="legend" aria-label="Street grades">
+    for grade in Grade.all {
+      <li class="grade-{grade.name}">
+        {grade.label} <small>"{grade.lowest}–{grade.highest}"</small>
+      </li>
+    }
+  </ul>
+}
+
+view TownCard(policy: Policy) {
+  live standing = figures.standing(state.session.run, policy, state.session.shown)
+
+  <section class="panel town town-{policy.name}" aria-label={words.town_name(policy)}>
+    <header>
+      <h2>{words.town_name(policy)}</h2>
+      <p>{words.motto(policy)}</p>
+    </header>
+    <TownMap policy={policy}/>
+    <GradeBar policy={policy}/>
+    <dl>
+      <div><dt>"Average score"</dt><dd>{@standing.score}</dd></div>
+      <div><dt>"Poor or failed"</dt><dd>{@standing.bad_streets}</dd></div>
+      <div><dt>"Potholes so far"</dt><dd>{@standing.potholes.with_commas()}</dd></div>
+      <div><dt>"Repair backlog"</dt><dd>{words.rough_dollars(@standing.backlog)}</dd></div>
+    </dl>
+  </section>
+}
+
+// How many of the town's streets have each grade.
+view GradeBar(policy: Policy) {
+  live counts = Grade.all.map(grade => figures.count_graded(state.session.town(policy), grade))
+  live summary = Grade.all.map(grade => "{@counts[Int(grade)]} {grade.name}").join(", ")
+
+  <div class="grade-bar" role="img" aria-label="Streets: {@summary}">
+    for grade in Grade.all {
+      count = @counts[Int(grade)]
+      <span class="grade-{grade.name}" style.flex-grow={count}>
+        if count > 1 { {count} }
+      </span>
+    }
+  </div>
+}

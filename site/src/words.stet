@@ -1,0 +1,23 @@
+// How the page puts names, sums and events into words.
+import ./rules/plan { Policy }
+
+pub table town_name(policy: Policy) -> Str {
+  :upkeep      => "Sealbury"
+  :worst_first => "Worstead"
+}
+
+pub table motto(policy: Policy) -> Str {
+  :upkeep      => "Your town buys the most road life per dollar"
+  :worst_first => "Its twin always fixes the worst street first"
+}
+
+pub fn dollars(amount: Int) -> Text { "${amount.with_commas()}" }
+
+// For headline figures and axes, where the last dollar doesn't matter.
+pub fn rough_dollars(amount: Int) -> Text {
+  thousands = (amount + 500) / 1000
+  if thousands >= 1000 { return "${(F64(amount) / 1_000_000.0).to_fixed(1)}M" }
+  if thousands == 0 { dollars(amount) } else { "${thousands}k" }
+}
+
+expect [0, 412_600, 999_700, 11_724_000].map(rough_dollars) == ["$0", "$413k", "$1.0M", "$11.7M"]
