@@ -1,5 +1,5 @@
 import site
-import ./state
+import ./views/controls { Controls }
 import ./views/towns { Towns }
 
 const config = site.Config { base: "./" }
@@ -13,9 +13,9 @@ view Page() {
         "and money, and see."
       </p>
     </header>
+    <Controls/>
     <main>
       <div class="stage">
-        <button on.click={state.go_to(state.session.shown + 1)}>"Next year"</button>
         <Towns/>
       </div>
     </main>

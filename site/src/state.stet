@@ -6,5 +6,32 @@ import ./rules/session { Session }
 const first_seed = 7
 
 pub var session = Session(Run(first_seed, atlas.starting_town), atlas.usual_budget)
+pub var is_playing = false
+pub var is_fast = false
 
-pub fn go_to(years: Int) { @session.go_to(years) }
+pub fn pause() { @is_playing = false }
+
+// Playing from the end shows the same years again.
+pub fn toggle_playing() {
+  if @session.is_at_end() { @session.go_to(0) }
+  @is_playing = not @is_playing
+}
+
+pub fn toggle_speed() { @is_fast = not @is_fast }
+
+pub fn go_to(years: Int) {
+  pause()
+  @session.go_to(years)
+}
+
+task play {
+  run while @is_playing
+
+  @session.step()
+  while not @session.is_at_end() {
+    await sleep(if @is_fast { 400ms } else { 1400ms })
+    @session.step()
+  }
+
+  pause()
+}

@@ -1,4 +1,5 @@
 // How the page puts names, sums and events into words.
+import ./rules/conditions { Conditions }
 import ./rules/plan { Policy }
 
 pub table town_name(policy: Policy) -> Str {
@@ -21,3 +22,18 @@ pub fn rough_dollars(amount: Int) -> Text {
 }
 
 expect [0, 412_600, 999_700, 11_724_000].map(rough_dollars) == ["$0", "$413k", "$1.0M", "$11.7M"]
+
+pub fn news(conditions: Conditions) -> Text {
+  traffic = match conditions.traffic - 100 {
+    0 => "traffic as at the start"
+    1.. => "traffic {conditions.traffic - 100}% above the start"
+    else => "traffic {100 - conditions.traffic}% below the start"
+  }
+
+  trucks = if conditions.truck_road is some(road) { ", trucks detoured along {road}" } else { "" }
+  dug_up = conditions.dug_up.size.with_noun("street", "streets")
+  "{conditions.winter.label} winter, {traffic}{trucks}, and {dug_up} dug up by utilities."
+}
+
+expect news(Conditions { winter: :hard, traffic: 98, truck_road: "Elm St", dug_up: [4] })
+  == "Hard winter, traffic 2% below the start, trucks detoured along Elm St, and 1 street dug up by utilities."

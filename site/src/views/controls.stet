@@ -1,0 +1,77 @@
+// The bar that runs the years: play, step, and a timeline of the winters so far.
+import icons { Icon }
+import ../rules/conditions { Winter }
+import ../rules/run { last_year }
+import ../state
+import ../words
+
+pub view Controls() {
+  live shown = state.session.shown
+
+  <div class="controls">
+    <div class="buttons">
+      <button class="play" on.click={state.toggle_playing()}>
+        <Icon name={if state.is_playing { icons.pause } else { icons.play }}/>
+        {play_label()}
+      </button>
+      <button
+        aria-label="Next year"
+        disabled={state.session.is_at_end()}
+        on.click={state.go_to(@shown + 1)}
+      >
+        <Icon name={icons.step_forward}/>
+        <span class="wide-only">"Next year"</span>
+      </button>
+      <button aria-label="Fast" aria-pressed={state.is_fast} on.click={state.toggle_speed()}>
+        <Icon name={icons.fast_forward}/>
+        <span class="wide-only">"Fast"</span>
+      </button>
+    </div>
+    <p class="clock">"Year " <strong>{@shown}</strong> " of {last_year}"</p>
+    <div class="years">
+      <Timeline/>
+      <p class="news" aria-live={if state.is_playing { "off" } else { "polite" }}>
+        if state.session.latest_year() is some(year) {
+          {words.news(year.given().conditions)}
+        } else {
+          "The towns start out alike. Run the years, and pause whenever you want to step in."
+        }
+      </p>
+    </div>
+  </div>
+}
+
+fn play_label() -> Str {
+  if state.is_playing { return "Pause" }
+  if state.session.is_at_end() { "Replay" } else { "Run" }
+}
+
+// The slider is see-through, and lies over a cell for each year.
+view Timeline() {
+  <div class="timeline">
+    <ol aria-hidden="true">
+      for number in 0..=last_year {
+        winter: Winter? = state.session.run.years.get(number - 1)?.given().conditions.winter
+        <li
+          class="winter-{winter?.name else "unknown"}"
+          class.passed={number < state.session.shown}
+          class.current={number == state.session.shown}
+        >
+          if winter is some(:hard | :brutal) {
+            <Icon name={icons.snowflake}/>
+          } else if number % 5 == 0 {
+            {number}
+          }
+        </li>
+      }
+    </ol>
+    <input
+      type="range"
+      aria-label="Year"
+      min="0"
+      max={last_year}
+      value={Int(state.session.shown)}
+      on.input={state.go_to(value)}
+    />
+  </div>
+}
