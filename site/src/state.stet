@@ -5,9 +5,15 @@ import ./rules/session { Session }
 
 const first_seed = 7
 
+// The maps show either the streets themselves, or what the town has on file about them.
+pub type Lens = actual | inspected
+
 pub var session = Session(Run(first_seed, atlas.starting_town), atlas.usual_budget)
 pub var is_playing = false
 pub var is_fast = false
+pub var lens = Lens.actual
+
+pub fn look_through(lens: Lens) { @lens = lens }
 
 pub fn pause() { @is_playing = false }
 

@@ -20,10 +20,6 @@ dl div { display: flex; flex-direction: column-reverse; justify-content: start; 
 dt { color: var(--muted-foreground); font-size: 0.75rem; font-weight: 400; }
 dd { margin: 0; font-size: 1.45rem; font-weight: 700; font-variant-numeric: tabular-nums; line-height: 1.2; }
 
-.legend { display: flex; flex-wrap: wrap; gap: 0.2rem 0.9rem; margin: 0; padding: 0; list-style: none; font-size: 0.8rem; }
-.legend li { display: flex; align-items: center; gap: 0.3rem; margin: 0; }
-.legend li[class*="grade-"]::before { content: ""; width: 1rem; height: 0.5rem; border-radius: 1rem; background: var(--grade); }
-
 @media (max-width: 640px) {
   .towns { grid-template-columns: 1fr; }
 }

@@ -5,18 +5,13 @@ import ../rules/pavement { Grade }
 import ../rules/plan { Policy }
 import ../state
 import ../words
+import ./map_key { MapKey }
 
 pub view Towns() {
   <div class="towns">
     for policy in Policy.all { <TownCard policy={policy}/> }
   </div>
-  <ul class="legend" aria-label="Street grades">
-    for grade in Grade.all {
-      <li class="grade-{grade.name}">
-        {grade.label} <small>"{grade.lowest}–{grade.highest}"</small>
-      </li>
-    }
-  </ul>
+  <MapKey/>
 }
 
 view TownCard(policy: Policy) {

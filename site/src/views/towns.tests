@@ -1,0 +1,55 @@
+import test_tabs { css, open_tab }
+import ../reference { usual_run }
+
+with test_tabs
+
+test "each town shows its own figures for the year on the timeline" {
+  tab = open_tab("/")
+  tab.type("Year", "20")
+  tab.type("Year", "10")
+  expect tab.texts(css(".town-upkeep dd")) == ["71", "5", "1,970", "$1.7M"]
+  expect tab.texts(css(".town-worst_first dd")) == ["40", "31", "3,397", "$9.4M"]
+  expect tab.texts(css(".town-worst_first .grade-bar .grade-failed")) == ["23"]
+  expect tab.count(css(".town-worst_first .street.grade-failed")) == 23
+}
+
+test "the maps color each street by its true state, or by its last inspection" {
+  tab = open_tab("/")
+  tab.type("Year", "6")
+  run = usual_run(6)
+  for policy in Policy.all {
+    streets = run.town(policy, 6).streets
+    expect streets.any(street => street.pavement.grade() != street.inspection.found.grade())
+    for lens in state.Lens.all {
+      tab.click(if lens == :actual { "As they are" } else { "As last inspected" })
+      for id, street in streets {
+        seen = if lens == :actual { street.pavement } else { street.inspection.found }
+        expect tab.count(css(".town-{policy.name} .grade-{seen.grade().name}[data-street='{id}']"))
+          == 1
+      }
+    }
+  }
+}
+
+test "cones stand on the work that was done, or on the work that's planned" {
+  tab = open_tab("/")
+  expect tab.count(css("[data-work]")) == 0
+  tab.type("Year", "3")
+  run = usual_run(4)
+  for (lens, year) in [("As they are", 3), ("As last inspected", 4)] {
+    tab.click(lens)
+    for policy in Policy.all {
+      jobs = run.years[year - 1].of(policy).plan.funded().map(job => job.street)
+      expect tab.count(css(".town-{policy.name} [data-work]")) == jobs.size
+      expect jobs.all(id => tab.count(css(".town-{policy.name} [data-work='{id}']")) == 1)
+    }
+  }
+}
+
+test "both maps have the same digging" {
+  tab = open_tab("/")
+  tab.click("Next year")
+  dug_up = usual_run(1).years[0].given().conditions.dug_up
+  expect tab.count(css("[data-dug]")) == 2 * dug_up.size
+  expect dug_up.all(id => tab.count(css("[data-dug='{id}']")) == 2)
+}
