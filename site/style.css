@@ -72,7 +72,15 @@ h1, h2, h3, p { margin: 0; }
 .masthead h1 { color: inherit; font-size: 1.5rem; font-weight: 800; letter-spacing: -0.01em; }
 .masthead p { flex: 1 1 20rem; color: #d0d2d4; }
 
-main { display: grid; gap: var(--gutter); max-width: 102.5rem; margin: auto; padding: var(--gutter) 1.25rem 3rem; }
+main {
+  display: grid;
+  grid-template-columns: minmax(0, 1fr) 24rem;
+  align-items: start;
+  gap: var(--gutter);
+  max-width: 102.5rem;
+  margin: auto;
+  padding: var(--gutter) 1.25rem 3rem;
+}
 .stage { display: grid; gap: var(--gutter); align-content: start; min-width: 0; }
 
 .panel {
@@ -81,6 +89,10 @@ main { display: grid; gap: var(--gutter); max-width: 102.5rem; margin: auto; pad
   border: 1px solid var(--border);
   border-radius: var(--radius);
   background: var(--panel);
+}
+
+@media (max-width: 1080px) {
+  main { grid-template-columns: minmax(0, 1fr); padding-inline: 0.75rem; }
 }
 
 @media (prefers-reduced-motion: reduce) {

@@ -1,5 +1,6 @@
 import site
 import ./views/controls { Controls }
+import ./views/hearing { Hearing }
 import ./views/towns { Towns }
 
 const config = site.Config { base: "./" }
@@ -18,6 +19,7 @@ view Page() {
       <div class="stage">
         <Towns/>
       </div>
+      <Hearing/>
     </main>
   </div>
 }

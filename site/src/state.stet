@@ -1,6 +1,6 @@
 // What the page knows, and the only ways in which it can be changed.
 import ./map/atlas
-import ./rules/run { Run }
+import ./rules/run { Budget, Run }
 import ./rules/session { Session }
 
 const first_seed = 7
@@ -28,6 +28,11 @@ pub fn toggle_speed() { @is_fast = not @is_fast }
 pub fn go_to(years: Int) {
   pause()
   @session.go_to(years)
+}
+
+pub fn set_budget(budget: Budget) {
+  pause()
+  @session.set_budget(budget)
 }
 
 task play {

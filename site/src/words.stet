@@ -1,6 +1,8 @@
 // How the page puts names, sums and events into words.
 import ./rules/conditions { Conditions }
+import ./rules/job { Job }
 import ./rules/plan { Policy }
+import ./rules/treatment { Treatment }
 
 pub table town_name(policy: Policy) -> Str {
   :upkeep      => "Sealbury"
@@ -9,7 +11,7 @@ pub table town_name(policy: Policy) -> Str {
 
 pub table motto(policy: Policy) -> Str {
   :upkeep      => "Your town buys the most road life per dollar"
-  :worst_first => "Its twin always fixes the worst street first"
+  :worst_first => "The twin town always fixes its worst streets first"
 }
 
 pub fn dollars(amount: Int) -> Text { "${amount.with_commas()}" }
@@ -37,3 +39,17 @@ pub fn news(conditions: Conditions) -> Text {
 
 expect news(Conditions { winter: :hard, traffic: 98, truck_road: "Elm St", dug_up: [4] })
   == "Hard winter, traffic 2% below the start, trucks detoured along Elm St, and 1 street dug up by utilities."
+
+// Such as "12 seals, 1 rebuild".
+pub fn work(jobs: [Job]) -> Text {
+  if jobs.is_empty() { return "No work" }
+  var parts = List<Text>()
+  for treatment in Treatment.all {
+    count = jobs.count(job => job.treatment == treatment)
+    if count > 0 {
+      parts.push(count.with_noun(treatment.name, "{treatment.name}s"))
+    }
+  }
+
+  parts.join(", ")
+}

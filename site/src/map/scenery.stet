@@ -24,7 +24,7 @@ const trees: List<Point> = place_trees()
 
 fn label_for(name: Str, curves: [Curve]) -> Label {
   curve = curves[(curves.size - 1) / 2]
-  Label { name, at: curve.beside(0.5, -16.0), degrees: curve.heading(0.5).degrees() }
+  Label { name, at: curve.beside(0.54, -16.0), degrees: curve.heading(0.5).degrees() }
 }
 
 fn is_near(point: Point, others: [Point], distance: F64) -> Bool {

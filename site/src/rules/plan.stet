@@ -26,6 +26,8 @@ pub fn Plan.funded(self) -> [Job] { @queue[..@funded_count] }
 pub fn Plan.waiting(self) -> [Job] { @queue[@funded_count..] }
 pub fn Plan.left_over(self) -> Dollars { @available - @spent }
 
+pub fn Plan.mile_years(self) -> F64 { @funded().sum(job => job.mile_years()) }
+
 pub fn Plan.funded_job(self, street: StreetId) -> Job? {
   @funded().first_where(job => job.street == street)
 }

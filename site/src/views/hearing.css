@@ -1,0 +1,21 @@
+.hearing { display: grid; gap: 0.75rem; border-top: 4px solid var(--road-paint); }
+h2 { font-size: 1.25rem; }
+header p, small, .sums { color: var(--muted-foreground); font-size: 0.82rem; }
+.sums { grid-column: 1 / -1; min-height: 2lh; }
+.sums strong { color: var(--foreground); }
+
+.funding { display: grid; grid-template-columns: 1fr auto; align-items: baseline; gap: 0.1rem; }
+.funding label { font-weight: 600; }
+.funding strong { font-size: 1.25rem; font-variant-numeric: tabular-nums; }
+.funding input, .funding small { grid-column: 1 / -1; width: 100%; }
+
+.proposal { display: grid; grid-template-columns: auto 1fr; align-items: baseline; gap: 0.2rem 0.6rem; }
+h3 { color: var(--town); font-size: 0.95rem; }
+.work { font-size: 0.85rem; text-align: end; }
+
+.money { display: flex; grid-column: 1 / -1; height: 1.1rem; overflow: hidden; border-radius: 4px; background: var(--paper); }
+.money span { flex-basis: 0; background: var(--grade); }
+.money span[class*="work-"] { box-shadow: inset -1px 0 var(--panel); }
+
+footer { display: grid; gap: 0.5rem; }
+.alert { font-size: 0.82rem; }

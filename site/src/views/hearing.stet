@@ -1,0 +1,78 @@
+// The budget hearing for the coming year, where the director sets the funding and sees what it
+// buys.
+import ../rules/plan { Policy }
+import ../rules/run { most_budget }
+import ../state
+import ../words
+
+pub view Hearing() {
+  live year = state.session.shown + 1
+
+  <aside class="panel hearing" aria-label="Budget hearing">
+    <header>
+      <h2>"Year {@year} budget hearing"</h2>
+      <p>"You are Sealbury's public works director."</p>
+    </header>
+    <Funding/>
+    for policy in Policy.all { <Proposal policy={policy}/> }
+    <footer>
+      if state.session.would_replace_years() {
+        <p class="alert warning">
+          "You've changed a year that was already played. Running it replaces the run from year "
+          "{@year} on."
+        </p>
+      }
+      <button class="primary" on.click={state.go_to(@year)}>
+        "Adopt the plan for year {@year}"
+      </button>
+    </footer>
+  </aside>
+}
+
+view Funding() {
+  live budget = state.session.decision().budget
+  live change = @budget - state.session.standing_budget()
+
+  <div class="funding">
+    <label for="budget">"Yearly budget"</label>
+    <strong>{words.dollars(@budget)}</strong>
+    <input
+      id="budget"
+      type="range"
+      min="0"
+      max={most_budget}
+      step="25000"
+      aria-valuetext={words.dollars(@budget)}
+      value={@budget}
+      on.pointerdown={state.pause()}
+      on.input={state.set_budget(value)}
+    />
+    <small>
+      if @change < 0 { "A cut of {words.dollars(-@change)}. " }
+      if @change > 0 { "A raise of {words.dollars(@change)}. " }
+      "Each town gets this much."
+    </small>
+  </div>
+}
+
+// The bar is the money that the town has, and each slice of it is one job.
+view Proposal(policy: Policy) {
+  live plan = state.session.proposal(policy)
+  live savings = state.session.town(policy).savings
+
+  <section class="proposal town-{policy.name}" aria-label="{words.town_name(policy)}'s plan">
+    <h3>{words.town_name(policy)}</h3>
+    <p class="work">{words.work(@plan.funded())}</p>
+    <div class="money" aria-hidden="true">
+      for job in @plan.funded() key job.street {
+        <span class="work-{job.treatment.name}" style.flex-grow={job.cost()}></span>
+      }
+      <span style.flex-grow={@plan.left_over()}></span>
+    </div>
+    <p class="sums">
+      "Spends {words.dollars(@plan.spent)} of {words.dollars(@plan.available)}"
+      if @savings > 0 { " (with {words.dollars(@savings)} saved up)" }
+      " and buys " <strong>"{@plan.mile_years().to_fixed(1)} mile-years"</strong> " of road life."
+    </p>
+  </section>
+}

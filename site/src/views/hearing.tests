@@ -1,0 +1,58 @@
+import test_tabs { css, open_tab, wait }
+import ../reference { usual_run }
+
+with test_tabs
+
+test "the hearing says what each town would spend, to the dollar" {
+  tab = open_tab("/")
+  tab.click("Adopt the plan for year 1")
+  run = usual_run(2)
+  for policy in Policy.all {
+    saved = 400_000 - run.years[0].of(policy).plan.spent
+    jobs = run.years[1].of(policy).plan.funded()
+    spent = jobs.sum(job => job.treatment.price * job.lane_feet)
+    life = F64(jobs.sum(job => job.days_bought * job.lane_feet)) / (365.0 * 5280.0)
+    expect tab.texts(css(".proposal.town-{policy.name} .sums")) == [
+      "Spends ${spent.with_commas()} of ${(400_000 + saved).with_commas()} "
+        + "(with ${saved.with_commas()} saved up) and buys {life.to_fixed(1)} mile-years of road life.",
+    ]
+  }
+}
+
+test "the first year's plans are many small jobs, or one large one" {
+  tab = open_tab("/")
+  expect tab.texts(css(".proposal .work")) == ["19 seals, 4 overlays", "1 rebuild"]
+  jobs = usual_run(1).years[0].upkeep.plan.funded().map(job => job.treatment)
+  expect jobs.count(it => it == :seal) == 19 and jobs.count(it => it == :overlay) == 4
+}
+
+test "cutting all funding leaves the towns alike, and the cut stays in force" {
+  tab = open_tab("/")
+  tab.type("Yearly budget", "0")
+  expect tab.texts(css(".funding small")) == ["A cut of $400,000. Each town gets this much."]
+  expect tab.texts(css(".proposal .work")) == ["No work", "No work"]
+  tab.type("Year", "12")
+  expect tab.texts(css(".funding strong")) == ["$0"]
+  expect tab.texts(css(".town.town-upkeep dd")) == tab.texts(css(".town.town-worst_first dd"))
+}
+
+test "changing the budget pauses the run" {
+  tab = open_tab("/")
+  tab.click("Run")
+  tab.type("Yearly budget", "500000")
+  wait(1m)
+  expect tab.is_visible("Year 2 budget hearing")
+  expect tab.texts(css(".funding small")) == ["A raise of $100,000. Each town gets this much."]
+}
+
+test "changing a year that was played gives a warning before it replaces the rest" {
+  tab = open_tab("/")
+  tab.type("Year", "10")
+  tab.type("Year", "3")
+  expect tab.count(css(".hearing .warning")) == 0
+  tab.type("Yearly budget", "100000")
+  expect tab.has_text(css(".hearing .warning"), "replaces the run from year 4 on")
+  expect tab.count(css(".winter-unknown")) == 21
+  tab.click("Adopt the plan for year 4")
+  expect tab.count(css(".winter-unknown")) == 27 and tab.count(css(".hearing .warning")) == 0
+}
