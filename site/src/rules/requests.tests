@@ -1,0 +1,53 @@
+import ./conditions { Seed }
+import ./pavement { Pavement }
+import ./samples { side_street }
+import ./street { Street }
+
+// These cost $105,000 to rebuild, $42,000 to repave, $13,000 to overlay and $4,000 to seal.
+const hamlet = Town { streets: [50, 300, 400, 600].map(life => side_street(life)) }
+
+fn outlook(street: StreetId, budget: Int, granted: List<StreetId> = []) -> Text {
+  match prospect_of(street, hamlet, Decision { budget, granted }) {
+    :nothing_suits => "nothing suits"
+    :planned(_) => "planned"
+    :affordable(_, displaced) => "displaces {displaced.map(job => "{job.street}").join(" ")}"
+    :too_dear(_, shortfall) => "short by {shortfall}"
+  }
+}
+
+test "a request names the work that it would push out, before and after it's granted" {
+  expect outlook(0, 110_000) == "displaces 2 1"
+  expect outlook(0, 110_000, granted: [0]) == "displaces 2 1"
+}
+
+test "a request that's in the plan needs no grant, until another pushes it out" {
+  expect outlook(1, 150_000) == "planned"
+  expect outlook(1, 150_000, granted: [0]) == "displaces 3 2"
+}
+
+test "a request that's too dear says by how much, after the other grants" {
+  expect outlook(0, 104_999) == "short by 1"
+  expect outlook(0, 110_000, granted: [1]) == "short by 37000"
+}
+
+test "a request can't get work that the last inspection doesn't call for" {
+  town = Town { streets: [Street { ..side_street(900), pavement: Pavement { life: 10 } }] }
+  expect prospect_of(0, town, Decision { budget: 500_000, granted: [0] }) == :nothing_suits
+}
+
+test "a resident comes back four times, unless the street is fixed" {
+  var run = Run(1, Town { streets: [side_street(50)] })
+  for budget in [0, 0, 0, 0, 0, 105_000] { run.advance(Decision { budget }) }
+
+  asked = List.filled_by(7, years => requests_after(run, years).first()?.times_asked else 0)
+  expect asked == [1, 2, 3, 4, 0, 1, 0]
+}
+
+test "a hearing has at most three requests, for different bad streets" (seed: Seed, years: u8) {
+  var run = Run(seed, Town { streets: List.filled_by(9, id => side_street(id * 100)) })
+  for _ in 0..years % 30 { run.advance(Decision { budget: 50_000 }) }
+
+  streets = requests_after(run, years % 30).map(it => it.street)
+  expect streets.size <= 3 and Set.of(streets).size == streets.size
+  expect streets.all(id => run.town(:upkeep, years % 30).streets[id].pavement.score() < 55)
+}
