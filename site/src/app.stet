@@ -2,6 +2,7 @@ import site
 import ./views/controls { Controls }
 import ./views/hearing { Hearing }
 import ./views/towns { Towns }
+import ./views/trends { Trends }
 
 const config = site.Config { base: "./" }
 
@@ -18,6 +19,7 @@ view Page() {
     <main>
       <div class="stage">
         <Towns/>
+        <Trends/>
       </div>
       <Hearing/>
     </main>

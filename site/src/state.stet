@@ -1,5 +1,7 @@
 // What the page knows, and the only ways in which it can be changed.
 import ./map/atlas
+import ./rules/layout { StreetId }
+import ./rules/requests { Request, requests_after }
 import ./rules/run { Budget, Run }
 import ./rules/session { Session }
 
@@ -12,6 +14,12 @@ pub var session = Session(Run(first_seed, atlas.starting_town), atlas.usual_budg
 pub var is_playing = false
 pub var is_fast = false
 pub var lens = Lens.actual
+
+pub live requests: List<Request> = if @session.is_at_end() {
+  []
+} else {
+  requests_after(@session.run, @session.shown)
+}
 
 pub fn look_through(lens: Lens) { @lens = lens }
 
@@ -33,6 +41,11 @@ pub fn go_to(years: Int) {
 pub fn set_budget(budget: Budget) {
   pause()
   @session.set_budget(budget)
+}
+
+pub fn set_granted(street: StreetId, is_granted: Bool) {
+  pause()
+  @session.set_granted(street, is_granted)
 }
 
 task play {

@@ -2,6 +2,7 @@
 import ./rules/conditions { Conditions }
 import ./rules/job { Job }
 import ./rules/plan { Policy }
+import ./rules/street { Inspection }
 import ./rules/treatment { Treatment }
 
 pub table town_name(policy: Policy) -> Str {
@@ -52,4 +53,21 @@ pub fn work(jobs: [Job]) -> Text {
   }
 
   parts.join(", ")
+}
+
+// Such as "61 (fair), 2 years ago".
+pub fn finding(inspection: Inspection) -> Text {
+  when = if inspection.age == 0 {
+    "this spring"
+  } else {
+    "{inspection.age.with_noun("year", "years")} ago"
+  }
+
+  "{inspection.found.score()} ({inspection.found.grade().name}), {when}"
+}
+
+// This is for an inspection that no treatment suits.
+pub fn why_no_work(inspection: Inspection) -> Str {
+  if inspection.found.grade() == :excellent { return "It needed no work." }
+  "It can't take a fourth coat, and wasn't yet bad enough to repave."
 }

@@ -15,7 +15,24 @@ pub view Markers(policy: Policy) {
     } else if state.lens == :inspected and not state.session.is_at_end() {
       <Cones jobs={state.session.proposal(policy).funded()}/>
     }
+    if policy == :upkeep {
+      for i, request in state.requests key request.street {
+        at = blocks[request.street].curve.at(0.7)
+        <g data-request={request.street} transform="translate({at.written()})">
+          <Bubble number={i + 1}/>
+        </g>
+      }
+    }
   </g>
+}
+
+// The number matches the request's place at the hearing.
+view Bubble(number: Int) {
+  <path
+    class="bubble"
+    d="M0-2-5-9h-1a5 5 0 0 1-5-5v-9a5 5 0 0 1 5-5H6a5 5 0 0 1 5 5v9a5 5 0 0 1-5 5H5z"
+  />
+  <text y="-13.5">{number}</text>
 }
 
 view Cones(jobs: [Job]) {

@@ -4,6 +4,7 @@ import ../rules/plan { Policy }
 import ../rules/run { most_budget }
 import ../state
 import ../words
+import ./petitions { Petitions }
 
 pub view Hearing() {
   live year = state.session.shown + 1
@@ -15,6 +16,7 @@ pub view Hearing() {
     </header>
     <Funding/>
     for policy in Policy.all { <Proposal policy={policy}/> }
+    <Petitions/>
     <footer>
       if state.session.would_replace_years() {
         <p class="alert warning">

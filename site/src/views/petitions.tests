@@ -1,0 +1,79 @@
+import test_tabs { css, open_tab, wait }
+
+with test_tabs
+
+// 300 Orchard St is street 2. It has two lanes of 1,440 feet, at $105 a foot to rebuild.
+const orchard = "Rebuild for $302,400."
+
+test "granting a request pushes out the work that it said it would" {
+  tab = open_tab("/")
+  expect tab.texts(css(".prospect"))[0] == "{orchard} It would push out 11 seals, 4 overlays."
+  expect tab.texts(css(".proposal .work")) == ["19 seals, 4 overlays", "1 rebuild"]
+  tab.click("Grant 300 Orchard St")
+  expect tab.texts(css(".prospect"))[0] == "{orchard} Granted. It pushes out 11 seals, 4 overlays."
+  expect tab.texts(css(".proposal .work")) == ["8 seals, 1 rebuild", "1 rebuild"]
+  tab.click("Withdraw 300 Orchard St")
+  expect tab.texts(css(".proposal .work")) == ["19 seals, 4 overlays", "1 rebuild"]
+}
+
+test "a granted street is rebuilt, and its resident doesn't come back" {
+  tab = open_tab("/")
+  expect tab.count(css(".town-upkeep [data-request='2']")) == 1
+  tab.click("Grant 300 Orchard St")
+  tab.click("Next year")
+  expect tab.count(css(".town-upkeep .grade-excellent[data-street='2']")) == 1
+  expect tab.count(css("[data-request='2']")) == 0
+  tab.type("Year", "0")
+  expect tab.is_visible("Withdraw 300 Orchard St")
+}
+
+test "a resident who is turned down comes back" {
+  tab = open_tab("/")
+  tab.click("Next year")
+  expect tab.texts(css(".who"))[0] == "300 Orchard St · Priya Reyes"
+  expect tab.texts(css(".petition q"))[0] == "You sealed half the town since I last asked."
+}
+
+test "a second request can't be granted with money that the first has taken" {
+  tab = open_tab("/")
+  expect tab.is_visible("Grant 300 School St")
+  tab.click("Grant 300 Orchard St")
+  expect tab.texts(css(".prospect"))[1] == "Repave for $139,860. The town is $42,260 short."
+  expect not tab.is_visible("Grant 300 School St")
+}
+
+test "a cut after a grant leaves it unpaid, until the money is put back" {
+  tab = open_tab("/")
+  tab.click("Grant 300 Orchard St")
+  tab.type("Yearly budget", "300000")
+  expect tab.texts(css(".prospect"))[0]
+    == "{orchard} The town is $2,400 short, so the grant won't be paid."
+  expect not tab.texts(css(".proposal .work"))[0].contains("rebuild")
+  tab.type("Yearly budget", "325000")
+  expect tab.texts(css(".proposal .work"))[0].contains("1 rebuild")
+}
+
+test "granting a request pauses the run" {
+  tab = open_tab("/")
+  tab.click("Run")
+  tab.click("Grant 300 Orchard St")
+  wait(1m)
+  expect tab.is_visible("Year 2 budget hearing")
+}
+
+test "with money to spare, the requests are already planned, and then they stop" {
+  tab = open_tab("/")
+  tab.type("Yearly budget", "1200000")
+  tab.click("Next year")
+  expect tab.texts(css(".prospect"))[0] == "{orchard} It's already in the plan."
+  tab.type("Year", "5")
+  expect tab.is_visible("Nobody has come to complain this year.")
+}
+
+test "a request can't be granted while no treatment suits the last inspection" {
+  tab = open_tab("/")
+  tab.type("Year", "18")
+  expect tab.texts(css(".prospect"))[1]
+    == "Inspected at 60 (fair), 3 years ago. It can't take a fourth coat, and wasn't yet bad enough to repave."
+  expect tab.is_visible("Grant 500 Depot Ave") and not tab.is_visible("Grant 400 Birch Ave")
+}
