@@ -1,4 +1,7 @@
 import site
+import widgets/tooltips { Tooltips }
+import ./state
+import ./views/street_file { StreetFile }
 import ./views/controls { Controls }
 import ./views/hearing { Hearing }
 import ./views/towns { Towns }
@@ -23,5 +26,7 @@ view Page() {
       </div>
       <Hearing/>
     </main>
+    if state.open_street is some(id) { <StreetFile id={id}/> }
+    <Tooltips/>
   </div>
 }

@@ -14,6 +14,7 @@ pub var session = Session(Run(first_seed, atlas.starting_town), atlas.usual_budg
 pub var is_playing = false
 pub var is_fast = false
 pub var lens = Lens.actual
+pub var open_street: StreetId? = none
 
 pub live requests: List<Request> = if @session.is_at_end() {
   []
@@ -47,6 +48,13 @@ pub fn set_granted(street: StreetId, is_granted: Bool) {
   pause()
   @session.set_granted(street, is_granted)
 }
+
+pub fn show_street(street: StreetId) {
+  pause()
+  @open_street = street
+}
+
+pub fn close_street() { @open_street = none }
 
 task play {
   run while @is_playing

@@ -68,6 +68,8 @@ pub fn finding(inspection: Inspection) -> Text {
 
 // This is for an inspection that no treatment suits.
 pub fn why_no_work(inspection: Inspection) -> Str {
-  if inspection.found.grade() == :excellent { return "It needed no work." }
+  if inspection.found.grade() == :excellent { return "It needed no work at the time." }
   "It can't take a fourth coat, and wasn't yet bad enough to repave."
 }
+
+pub fn price(job: Job) -> Text { "{job.treatment.label} for {dollars(job.cost())}." }

@@ -14,6 +14,9 @@
 .curb, .street path { fill: none; stroke-linecap: round; stroke-linejoin: round; }
 .curb { stroke: var(--curb); stroke-width: calc(var(--road-width) + 4px); }
 .surface { stroke: var(--grade); stroke-width: var(--road-width); transition: stroke 0.5s; }
+.street { cursor: pointer; }
+.target { stroke: transparent; stroke-width: 26; }
+.street:hover .target { stroke: var(--road-paint); stroke-opacity: 0.7; }
 .cracks { stroke: #2a1608; stroke-opacity: 0.5; stroke-width: 0.9; }
 .potholes { stroke: #1c0d08; stroke-width: 4; }
 

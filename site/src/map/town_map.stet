@@ -38,7 +38,13 @@ view Surface(id: StreetId, pavement: Pavement) {
   live score = pavement.score()
   curve = blocks[id].curve
 
-  <g class="street grade-{pavement.grade().name}" data-street={id}>
+  <g
+    class="street grade-{pavement.grade().name}"
+    data-street={id}
+    data-tip="{blocks[id].name}: {@score} ({pavement.grade().name})"
+    on.click={state.show_street(id)}
+  >
+    <path class="target" d={path_of([curve])}/>
     <path class="surface class-{blocks[id].layout.class.name}" d={path_of([curve])}/>
     <path class="cracks" d={damage.crack_path(id, curve, @score)}/>
     <path class="potholes" d={damage.pothole_path(id, curve, @score)}/>

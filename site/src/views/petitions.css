@@ -19,4 +19,5 @@ ol { display: grid; gap: 0.4rem; margin: 0; padding: 0; list-style: none; }
 .who, q { grid-column: 2 / -1; }
 q { font-family: Georgia, serif; font-size: 0.95rem; font-style: italic; }
 .prospect { align-self: center; color: var(--muted-foreground); }
-button { align-self: end; border: 1px solid var(--input); background: var(--panel); }
+.link { color: inherit; font-size: inherit; font-weight: 700; }
+.small { align-self: end; border: 1px solid var(--input); background: var(--panel); }

@@ -1,7 +1,6 @@
 // The residents who have come to this hearing, and the buttons that grant their requests.
 import ../map/atlas { blocks }
 import ../residents
-import ../rules/job { Job }
 import ../rules/requests { Prospect, Request, prospect_of }
 import ../state
 import ../words
@@ -26,7 +25,10 @@ view Petition(number: Int, request: Request) {
 
   <li class="petition" class.granted={@is_granted}>
     <span class="pin" aria-hidden="true">{number}</span>
-    <p class="who"><strong>{@name}</strong> " · {residents.name_of(request.street)}"</p>
+    <p class="who">
+      <button class="link" on.click={state.show_street(request.street)}>{@name}</button>
+      " · {residents.name_of(request.street)}"
+    </p>
     <q>{residents.speech(request)}</q>
     <p class="prospect">{describe(request, @prospect, @is_granted)}</p>
     if @is_granted or @prospect is :affordable(_, _) {
@@ -48,16 +50,14 @@ fn describe(request: Request, prospect: Prospect, is_granted: Bool) -> Text {
       inspection = state.session.town(:upkeep).streets[request.street].inspection
       "Inspected at {words.finding(inspection)}. {words.why_no_work(inspection)}"
     }
-    :planned(job) => "{price(job)} It's already in the plan."
+    :planned(job) => "{words.price(job)} It's already in the plan."
     :too_dear(job, shortfall) => {
       outcome = if is_granted { ", so the grant won't be paid" } else { "" }
-      "{price(job)} The town is {words.dollars(shortfall)} short{outcome}."
+      "{words.price(job)} The town is {words.dollars(shortfall)} short{outcome}."
     }
     :affordable(job, displaced) => {
       verb = if is_granted { "Granted. It pushes" } else { "It would push" }
-      "{price(job)} {verb} out {if displaced.is_empty() { "nothing" } else { words.work(displaced) }}."
+      "{words.price(job)} {verb} out {if displaced.is_empty() { "nothing" } else { words.work(displaced) }}."
     }
   }
 }
-
-fn price(job: Job) -> Text { "{job.treatment.label} for {words.dollars(job.cost())}." }

@@ -1,4 +1,5 @@
 // The two towns side by side, each with its map and its headline figures.
+import extra/zoomable { Zoom, Zoomable }
 import ../map/town_map { TownMap }
 import ../rules/figures
 import ../rules/pavement { Grade }
@@ -6,6 +7,9 @@ import ../rules/plan { Policy }
 import ../state
 import ../words
 import ./map_key { MapKey }
+
+// The maps pan and zoom together, so that they always show the same streets.
+var zoom = Zoom.new()
 
 pub view Towns() {
   <div class="towns">
@@ -22,7 +26,9 @@ view TownCard(policy: Policy) {
       <h2>{words.town_name(policy)}</h2>
       <p>{words.motto(policy)}</p>
     </header>
-    <TownMap policy={policy}/>
+    <Zoomable label="Streets of {words.town_name(policy)}" zoom={edit @zoom} most={4.0}>
+      <TownMap policy={policy}/>
+    </Zoomable>
     <GradeBar policy={policy}/>
     <dl>
       <div><dt>"Average score"</dt><dd>{@standing.score}</dd></div>

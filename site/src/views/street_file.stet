@@ -1,0 +1,103 @@
+// One street's file: how it has fared in each town, and why it's being treated or left to wait.
+import icons { Icon }
+import widgets/dialog { Dialog }
+import ../map/atlas { blocks }
+import ../rules/job { Job }
+import ../rules/layout { StreetId }
+import ../rules/plan { Policy }
+import ../rules/street { Street }
+import ../state
+import ../words
+import ./chart { Chart, points_of, x_of, y_of }
+import ./close_up { CloseUp }
+
+pub view StreetFile(id: StreetId) {
+  layout = blocks[id].layout
+
+  <Dialog class="street-file" aria-label={blocks[id].name} on.close={state.close_street()}>
+    <header>
+      <hgroup>
+        <h2>{blocks[id].name}</h2>
+        <p>
+          "{layout.class.label}, with {layout.class.lanes} lanes of "
+          "{(layout.lane_feet / layout.class.lanes).with_commas()} feet"
+        </p>
+      </hgroup>
+      <button class="ghost icon" aria-label="Close" on.click={state.close_street()}>
+        <Icon name={icons.x}/>
+      </button>
+    </header>
+    <div class="sides">
+      for policy in Policy.all { <Side id={id} policy={policy}/> }
+    </div>
+    <p class="muted">
+      "The solid line is the street's true score, and the dotted one is its last inspection. "
+      "Each dot is a piece of work."
+    </p>
+  </Dialog>
+}
+
+data Work { year: Int, job: Job }
+
+view Side(id: StreetId, policy: Policy) {
+  live history = List.filled_by(
+    state.session.shown + 1,
+    years => state.session.run.town(policy, years).streets[id],
+  )
+  live street = @history[state.session.shown]
+  live works = state.session.run.years[..state.session.shown].filter_map(
+    year => year.of(policy).plan.funded_job(id).map(job => Work { year: year.given().year, job })
+  )
+
+  <section class="side town-{policy.name}">
+    <h3>
+      "In {words.town_name(policy)} "
+      <span class="score grade-{@street.pavement.grade().name}">
+        "{@street.pavement.score()} {@street.pavement.grade().name}"
+      </span>
+    </h3>
+    <CloseUp id={id} score={@street.pavement.score()}/>
+    <History history={@history} works={@works}/>
+    <dl>
+      <dt>"Last inspection"</dt>
+      <dd>{words.finding(@street.inspection)}</dd>
+      <dt>"Work so far"</dt>
+      <dd>{describe_work(@works)}</dd>
+      if not state.session.is_at_end() {
+        <dt>"Coming year"</dt>
+        <dd>{outlook(id, policy, @street)}</dd>
+      }
+    </dl>
+  </section>
+}
+
+view History(history: [Street], works: [Work]) {
+  <Chart label="The street's score, year by year" most={100}>
+    <polyline
+      class="believed"
+      points={points_of(history.map(it => it.inspection.found.score()), 100)}
+    />
+    <polyline class="true" points={points_of(history.map(it => it.pavement.score()), 100)}/>
+    for work in works key work.year {
+      y = y_of(history[work.year].pavement.score(), 100)
+      <circle class="work-{work.job.treatment.name}" cx={x_of(F64(work.year))} cy={y} r="4"/>
+    }
+  </Chart>
+}
+
+fn describe_work(works: [Work]) -> Text {
+  if works.is_empty() { return "None" }
+  events = works.map(it => "{it.job.treatment.name} in year {it.year}").join(", ")
+  "{words.dollars(works.sum(it => it.job.cost()))}: {events}"
+}
+
+fn outlook(id: StreetId, policy: Policy, street: Street) -> Text {
+  plan = state.session.proposal(policy)
+  place = plan.queue.find_where(job => job.street == id)
+    else return "Nothing suits its last inspection. {words.why_no_work(street.inspection)}"
+  price = words.price(plan.queue[place])
+  if plan.granted.has(id) { return "{price} It's funded, by request." }
+  if place < plan.funded_count { return "{price} It's funded." }
+
+  "{price} It waits, since it's number {place + 1} in line and the money covers {plan.funded_count}."
+}

@@ -1,0 +1,53 @@
+import test_tabs { css, open_tab, wait }
+import ../reference { usual_run }
+
+with test_tabs
+
+test "a street's file says why it waits" {
+  tab = open_tab("/")
+  tab.click("300 Orchard St")
+  expect tab.texts(css("dialog hgroup p")) == ["Side street, with 2 lanes of 1,440 feet"]
+  run = usual_run(1)
+  for policy in Policy.all {
+    plan = run.years[0].of(policy).plan
+    ahead = plan.queue.map(job => job.street).find(2) else panic("it needs rebuilding")
+    expect tab.texts(css(".side.town-{policy.name} dd")) == [
+      "{run.start.streets[2].inspection.found.score()} (failed), 2 years ago",
+      "None",
+      "Rebuild for $302,400. It waits, since it's number {ahead + 1} in line and the money covers {plan.funded().size}.",
+    ]
+  }
+}
+
+test "a street's file follows a grant through to the work" {
+  tab = open_tab("/")
+  tab.click("Grant 300 Orchard St")
+  tab.click("300 Orchard St")
+  expect tab.texts(css(".side.town-upkeep dd"))[2]
+    == "Rebuild for $302,400. It's funded, by request."
+  tab.click("Close")
+  tab.click("Next year")
+  tab.click(css(".town-worst_first [data-street='2']"))
+
+  // The new street loses 20 points to traffic and 22 to the hard winter, which leaves 958.
+  expect tab.texts(css(".side.town-upkeep .score")) == ["97 excellent"]
+  expect tab.texts(css(".side.town-upkeep dd")) == [
+    "100 (excellent), 1 year ago",
+    "$302,400: rebuild in year 1",
+    "Nothing suits its last inspection. It needed no work at the time.",
+  ]
+  expect tab.attribute(css(".side.town-upkeep .true"), "points")?.ends_with(" 49.0,11.2") == true
+  expect tab.attribute(css(".side.town-upkeep .believed"), "points")?.ends_with(" 49.0,8.0") == true
+  expect tab.count(css(".side.town-upkeep circle")) == 1
+  expect tab.texts(css(".side.town-worst_first dd"))[1] == "None"
+}
+
+test "opening a street pauses the run, and Escape closes it" {
+  tab = open_tab("/")
+  tab.click("Run")
+  tab.click("300 Orchard St")
+  wait(1m)
+  expect tab.count(css("dialog")) == 1
+  tab.press("escape")
+  expect tab.count(css("dialog")) == 0 and tab.is_visible("Year 2 budget hearing")
+}
