@@ -4,6 +4,7 @@ import ./state
 import ./views/street_file { StreetFile }
 import ./views/controls { Controls }
 import ./views/hearing { Hearing }
+import ./views/papers { Papers }
 import ./views/towns { Towns }
 import ./views/trends { Trends }
 
@@ -25,6 +26,7 @@ view Page() {
         <Trends/>
       </div>
       <Hearing/>
+      <Papers/>
     </main>
     if state.open_street is some(id) { <StreetFile id={id}/> }
     <Tooltips/>

@@ -34,12 +34,14 @@ pub view TownMap(policy: Policy) {
   </svg>
 }
 
+// Someone with no pointer opens a street from the list below the maps.
 view Surface(id: StreetId, pavement: Pavement) {
   live score = pavement.score()
   curve = blocks[id].curve
 
   <g
     class="street grade-{pavement.grade().name}"
+    role="presentation"
     data-street={id}
     data-tip="{blocks[id].name}: {@score} ({pavement.grade().name})"
     on.click={state.show_street(id)}

@@ -23,7 +23,7 @@ pub type Year {
   // Nothing ever jumps the second town's queue.
   claim @worst_first.plan.granted.is_empty()
 
-pub fn Year.given(self) -> Given { @upkeep.given }
+pub fn Year.given(self) -> read Given { @upkeep.given }
 
 pub fn Year.of(self, policy: Policy) -> read TownYear {
   if policy == :upkeep { @upkeep } else { @worst_first }

@@ -1,0 +1,35 @@
+// The papers that go with a hearing, in tabs below the towns.
+import widgets/tabs
+import ../state
+import ./books { Books }
+import ./line_up { LineUp }
+
+table Paper | label: Str {
+  line_up   | "The coming year's list"
+  books     | "The books"
+}
+
+pub view Papers() {
+  var paper = Paper.line_up
+
+  <section class="panel papers">
+    <tabs.Tabs
+      id="papers"
+      aria-label="Papers"
+      items={Paper.all}
+      selected={@paper}
+      on.select={@paper = value}
+    >
+      view label(tab) { {tab.label} }
+    </tabs.Tabs>
+    <tabs.Panel id="papers" class="stack">
+      match @paper {
+        :line_up if state.session.is_at_end() => <p>
+          "The thirty years are over. Go back on the timeline to see a year's list."
+        </p>
+        :line_up => <LineUp/>
+        :books => <Books/>
+      }
+    </tabs.Panel>
+  </section>
+}

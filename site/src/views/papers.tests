@@ -1,0 +1,69 @@
+import test_tabs { css, open_tab }
+import ../map/atlas { blocks }
+import ../rules/plan { Policy }
+import ../reference { usual_run }
+
+with test_tabs
+
+test "each town's list is in its own order, and shows where the money stops" {
+  tab = open_tab("/")
+  tab.click("The coming year's list")
+  for (button, policy) in [
+    ("Sealbury's list", Policy.upkeep),
+    ("Worstead's list", Policy.worst_first),
+  ] {
+    tab.click(button)
+    plan = usual_run(1).years[0].of(policy).plan
+    expect tab.texts(css(".papers tbody .link"))
+      == plan.queue[..25].map(job => blocks[job.street].name)
+    expect tab.texts(css(".papers tbody .badge"))
+      == List<Text>.filled(plan.funded_count, "Funded")
+        + List<Text>.filled(25 - plan.funded_count, "Waits")
+  }
+}
+
+test "a granted request heads the list, with its figures" {
+  tab = open_tab("/")
+  tab.click("The coming year's list")
+  tab.click("Grant 300 Orchard St")
+
+  // It was found with 135 points of life. 865 more, at 38 a year, is 8,308 days, for $105 a foot.
+  expect tab.texts(css(".papers tbody td"))[..8] == [
+    "1",
+    "300 Orchard St",
+    "20 (failed), 2 years ago",
+    "Rebuild",
+    "$302,400",
+    "22.8",
+    "79",
+    "Granted",
+  ]
+  tab.click("Open 300 Orchard St")
+  expect tab.texts(css("dialog h2")) == ["300 Orchard St"]
+}
+
+test "the books add up to the dollar, through a cut" {
+  tab = open_tab("/")
+  tab.click("The books")
+  expect tab.is_visible("The books open with the first year.")
+  tab.type("Year", "2")
+  tab.type("Yearly budget", "125000")
+  tab.type("Year", "5")
+  cells = tab.texts(css(".papers tbody td"))
+    .map(cell => cell.replace("$", "").replace(",", "").to_int() else panic("{cell} isn't a sum"))
+  var savings = (0, 0), spent = (0, 0)
+  for year in 1..=5 {
+    row = cells[(5 - year) * 6..][..6]
+    expect row[..2] == [year, if year <= 2 { 400_000 } else { 125_000 }]
+    savings = (savings.0 + row[1] - row[2], savings.1 + row[1] - row[4])
+    spent = (spent.0 + row[2], spent.1 + row[4])
+    expect savings == (row[3], row[5]) and savings.0 >= 0 and savings.1 >= 0
+  }
+
+  expect cells[4 * 6 + 2] == usual_run(1).years[0].upkeep.plan.spent
+  expect tab.texts(css(".totals")) == [
+    "Each town has been given $1,175,000. "
+      + "Sealbury has spent ${spent.0.with_commas()} and saved ${savings.0.with_commas()}. "
+      + "Worstead has spent ${spent.1.with_commas()} and saved ${savings.1.with_commas()}.",
+  ]
+}
