@@ -2,15 +2,17 @@
 import widgets/tabs
 import ../state
 import ./books { Books }
+import ./explainer { Explainer }
 import ./line_up { LineUp }
 
 table Paper | label: Str {
+  why       | "Why seal a decent street?"
   line_up   | "The coming year's list"
   books     | "The books"
 }
 
 pub view Papers() {
-  var paper = Paper.line_up
+  var paper = Paper.why
 
   <section class="panel papers">
     <tabs.Tabs
@@ -24,6 +26,7 @@ pub view Papers() {
     </tabs.Tabs>
     <tabs.Panel id="papers" class="stack">
       match @paper {
+        :why => <Explainer/>
         :line_up if state.session.is_at_end() => <p>
           "The thirty years are over. Go back on the timeline to see a year's list."
         </p>

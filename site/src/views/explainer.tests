@@ -1,0 +1,20 @@
+import test_tabs { css, open_tab }
+
+test "the explainer's prices and comparisons are right" with test_tabs {
+  tab = open_tab("/")
+
+  // The four jobs add 180, 340, 610 and 950 points of life, and a year uses 38.
+  expect tab.texts(css(".prices span")) == [
+    "$12,000 adds 5 years",
+    "$39,000 adds 9 years",
+    "$126,000 adds 16 years",
+    "$315,000 adds 25 years",
+  ]
+  expect tab.texts(css(".prices .value")) == ["432 days", "251 days", "139 days", "86 days"]
+  expect tab.texts(css(".answer strong")) == ["26 decent ones", "5 times the road life"]
+}
+
+test "a street that's left alone is good for 13 years, and fails in 9 more" {
+  expect scores_left_alone.find_last_where(score => score >= 70) == 13
+  expect scores_left_alone.find_where(score => score < 30) == 13 + 9
+}
