@@ -7,6 +7,7 @@ import ./views/hearing { Hearing }
 import ./views/papers { Papers }
 import ./views/towns { Towns }
 import ./views/trends { Trends }
+import ./views/verdict { Verdict }
 
 const config = site.Config { base: "./" }
 
@@ -25,7 +26,7 @@ view Page() {
         <Towns/>
         <Trends/>
       </div>
-      <Hearing/>
+      if state.session.is_at_end() { <Verdict/> } else { <Hearing/> }
       <Papers/>
     </main>
     if state.open_street is some(id) { <StreetFile id={id}/> }

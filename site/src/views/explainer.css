@@ -1,4 +1,4 @@
-.explainer { display: grid; grid-template-columns: repeat(auto-fit, minmax(min(19rem, 100%), 1fr)); gap: 1.25rem 2.5rem; }
+.explainer { display: grid; grid-template-columns: repeat(3, 1fr); gap: 1.25rem 2.5rem; }
 .answer { grid-column: 1 / -1; max-width: 60rem; font-size: 1.3rem; line-height: 1.4; }
 section { display: grid; align-content: start; gap: 0.6rem; }
 h3 { font-size: 1rem; }
@@ -15,3 +15,8 @@ polyline { fill: none; stroke: var(--foreground); stroke-width: 2.2; stroke-line
 
 .assumptions { display: grid; gap: 0.3rem; margin: 0; padding-left: 1.1rem; }
 .assumptions li { margin: 0; }
+
+@media (max-width: 900px) {
+  .explainer { grid-template-columns: 1fr; }
+  .answer { font-size: 1.1rem; }
+}

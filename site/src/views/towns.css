@@ -5,6 +5,10 @@ header { display: flex; flex-wrap: wrap; align-items: baseline; gap: 0 0.6rem; p
 h2 { color: var(--town); font-size: 1.25rem; }
 header p { color: var(--muted-foreground); font-size: 0.85rem; }
 
+/* No street reaches this corner, and the buttons for zooming out only show when they can be used. */
+.town :global(.zoomable-buttons) { inset: 0.2rem 0.2rem auto auto; flex-direction: column; gap: 2px; scale: 0.8; transform-origin: top right; }
+.town :global(.zoomable-buttons [aria-disabled="true"]:not(:focus)) { display: none; }
+
 .grade-bar { display: flex; height: 1.1rem; font-size: 0.7rem; font-weight: 600; line-height: 1.1rem; }
 .grade-bar span {
   flex-basis: 0;

@@ -1,0 +1,44 @@
+// What can be said of a run once it's over, including what might have been.
+import ./figures { average_score }
+import ./layout { StreetId }
+import ./run { Decision, Run, most_budget }
+import ./town { Given, TownYear }
+
+const budget_step = 50_000
+
+// Grants that the money didn't cover aren't counted.
+pub fn count_grants(run: Run) -> Int { run.years.sum(year => year.upkeep.plan.granted.size) }
+
+// The same years, with the same budgets, if every request had been turned down.
+pub fn without_grants(run: Run) -> Run {
+  var other = Run(run.seed, run.start)
+  for year in run.years { other.advance(Decision { budget: year.decision.budget }) }
+
+  other
+}
+
+// The least steady budget at which worst first would have ended with this average score.
+pub fn budget_to_match(run: Run, score: Int) -> Int? {
+  for budget in 0..=most_budget by budget_step {
+    var town = run.start
+    for year in run.years {
+      town = TownYear(town, :worst_first, Given { ..year.given(), budget }, []).after
+    }
+
+    if average_score(town) >= score { return budget }
+  }
+
+  none
+}
+
+pub data Wait { street: StreetId, years: Int }
+
+// Upkeep has losers too. This is the street that ended the most years poor or failed under it.
+pub fn longest_wait(run: Run) -> Wait? {
+  waits = List.filled_by(run.start.streets.size, street => {
+    years = run.years.count(year => year.upkeep.after.streets[street].pavement.grade().is_bad())
+    Wait { street, years }
+  })
+
+  waits.filter(wait => wait.years > 0).max_by(wait => wait.years)
+}

@@ -1,0 +1,31 @@
+import ./samples { side_street }
+import ./town { Town }
+
+// These cost $42,000 to repave and $105,000 to rebuild.
+const hamlet = Town { streets: [300, 50].map(life => side_street(life)) }
+
+fn play(decisions: [Decision]) -> Run {
+  var run = Run(1, hamlet)
+  for decision in decisions { run.advance(decision) }
+
+  run
+}
+
+test "only the grants that were paid are counted, and taking them away keeps the budgets" {
+  run = play([Decision { budget: 1000, granted: [1] }, Decision { budget: 110_000, granted: [1] }])
+  expect count_grants(run) == 1
+  expect without_grants(run) == play([Decision { budget: 1000 }, Decision { budget: 110_000 }])
+}
+
+test "the budget to match is the first that's enough" {
+  run = play([Decision { budget: 0 }])
+  expect budget_to_match(run, 1) == 0
+  expect budget_to_match(run, 90) == 150_000
+  expect budget_to_match(run, 100) is none
+}
+
+test "the longest wait counts the years that a street ended in a bad state" {
+  run = play([42_000, 0, 0].map(budget => Decision { budget }))
+  expect longest_wait(run) == Wait { street: 1, years: 3 }
+  expect longest_wait(play([Decision { budget: 147_000 }])) is none
+}

@@ -1,0 +1,86 @@
+// The report that takes the hearing's place after the last year.
+import ../map/atlas { blocks }
+import ../rules/figures { Standing, standing }
+import ../rules/hindsight
+import ../rules/plan { Policy }
+import ../rules/run { last_year }
+import ../state
+import ../words
+
+pub view Verdict() {
+  live ours = standing(state.session.run, :upkeep, state.session.shown)
+  live theirs = standing(state.session.run, :worst_first, state.session.shown)
+  live given = state.session.run.years.sum(year => year.decision.budget)
+
+  <aside class="panel verdict" aria-label="Final report">
+    <header>
+      <p>"After thirty years, and {words.dollars(@given)} each"</p>
+      <h2>{headline(@ours.score - @theirs.score)}</h2>
+    </header>
+    <Bars title="Average score" values={[@ours.score, @theirs.score]}/>
+    <Bars title="Potholes" values={[@ours.potholes, @theirs.potholes]}/>
+    <Bars
+      title="Repair backlog left behind"
+      values={[@ours.backlog, @theirs.backlog]}
+      is_money={true}
+    />
+    <ul>
+      if @ours.score > @theirs.score { <li>{catching_up(@ours, @given)}</li> }
+      <li>{grants(@ours)}</li>
+      if hindsight.longest_wait(state.session.run) is some(wait) {
+        <li>
+          "Upkeep has its losers. In Sealbury, "
+          <button class="link" on.click={state.show_street(wait.street)}>
+            {blocks[wait.street].name}
+          </button>
+          " was poor or failed for {wait.years} of the {last_year} years."
+        </li>
+      }
+    </ul>
+    <button class="primary" on.click={state.go_to(0)}>"Go back, and decide differently"</button>
+  </aside>
+}
+
+// `values` has a figure for each town.
+view Bars(title: Str, values: [Int], is_money: Bool = false) {
+  live most = max(values.max() else 0, 1)
+
+  <section>
+    <h3>{title}</h3>
+    for policy in Policy.all {
+      amount = values[Int(policy)]
+      <p class="bar town-{policy.name}">
+        {words.town_name(policy)}
+        <span><span style.width="{100 * amount / @most}%"></span></span>
+        <b>
+          {if is_money { words.rough_dollars(amount) } else { amount.with_commas() }}
+        </b>
+      </p>
+    }
+  </section>
+}
+
+fn headline(lead: Int) -> Text {
+  if lead == 0 { return "The towns end level" }
+  leader = words.town_name(if lead > 0 { :upkeep } else { :worst_first })
+  "{leader} ends {lead.abs().with_noun("point", "points")} ahead"
+}
+
+expect [36, 0, -1].map(headline)
+  == ["Sealbury ends 36 points ahead", "The towns end level", "Worstead ends 1 point ahead"]
+
+fn catching_up(ours: Standing, given: Int) -> Text {
+  budget = hindsight.budget_to_match(state.session.run, ours.score)
+    else return "Worstead couldn't have matched that score on any steady budget that's on offer."
+  "To match that score, Worstead would have needed about {words.dollars(budget)} a year. "
+    + "You averaged {words.dollars(given / last_year)}."
+}
+
+fn grants(ours: Standing) -> Text {
+  count = hindsight.count_grants(state.session.run)
+  if count == 0 { return "No request jumped the line." }
+  other = standing(hindsight.without_grants(state.session.run), :upkeep, state.session.shown)
+  "You granted {count.with_noun("request", "requests")}. With none, Sealbury would have scored "
+    + "{other.score} and had {other.potholes.with_commas()} potholes, against your {ours.score} "
+    + "and {ours.potholes.with_commas()}."
+}
