@@ -1,9 +1,11 @@
 import site
+import widgets/toasts { ToastList }
 import widgets/tooltips { Tooltips }
 import ./state
 import ./views/street_file { StreetFile }
 import ./views/controls { Controls }
 import ./views/hearing { Hearing }
+import ./views/masthead { Masthead }
 import ./views/papers { Papers }
 import ./views/towns { Towns }
 import ./views/trends { Trends }
@@ -13,13 +15,7 @@ const config = site.Config { base: "./" }
 
 view Page() {
   <div class="page">
-    <header class="masthead">
-      <h1>"Thirty Years of Potholes"</h1>
-      <p>
-        "Why seal a decent street while a bad one waits? Give two towns the same streets, winters "
-        "and money, and see."
-      </p>
-    </header>
+    <Masthead/>
     <Controls/>
     <main>
       <div class="stage">
@@ -31,5 +27,6 @@ view Page() {
     </main>
     if state.open_street is some(id) { <StreetFile id={id}/> }
     <Tooltips/>
+    <ToastList/>
   </div>
 }

@@ -1,5 +1,9 @@
 // What the page knows, and the only ways in which it can be changed.
+import router
+import widgets/toasts
 import ./map/atlas
+import ./rules/conditions { Seed }
+import ./rules/link
 import ./rules/layout { StreetId }
 import ./rules/requests { Request, requests_after }
 import ./rules/run { Budget, Run }
@@ -10,7 +14,9 @@ const first_seed = 7
 // The maps show either the streets themselves, or what the town has on file about them.
 pub type Lens = actual | inspected
 
-pub var session = Session(Run(first_seed, atlas.starting_town), atlas.usual_budget)
+pub var session =
+  Session(linked_run() else Run(first_seed, atlas.starting_town), atlas.usual_budget)
+
 pub var is_playing = false
 pub var is_fast = false
 pub var lens = Lens.actual
@@ -66,4 +72,32 @@ task play {
   }
 
   pause()
+}
+
+// The old run can be had back for as long as the toast shows.
+pub action start_over(seed: Seed, notice: Text) {
+  overlap if running
+
+  pause()
+  earlier = copy @session
+  @session = Session(Run(seed, atlas.starting_town), atlas.usual_budget)
+  if await toasts.show_with_button(notice, "Undo") {
+    pause()
+    @session = earlier
+  }
+}
+
+fn linked_run() -> Run? { link.read_run(try router.query("run"), atlas.starting_town) }
+
+live written_run = link.write(@session.run)
+
+// The address always has the run, so that a reload keeps it and a link shares it.
+task keep_address {
+  restart on @written_run
+
+  if router.query("run") is some(text) and text != @written_run and linked_run() is none {
+    toasts.show("That link couldn't be read, so this is a new run.", kind: :warning, duration: 0s)
+  }
+
+  router.replace("?run={@written_run}")
 }

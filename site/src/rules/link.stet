@@ -1,0 +1,44 @@
+// A run as it's written in a link. Only the seed and the decisions are kept, and the years are
+// played again from those, so that no link can put a town in a state that breaks its rules.
+//
+// "7-400000.2.33-300000" is seed 7, a year with two streets granted, and a year with a cut.
+import ./conditions { Seed }
+import ./requests { requests_after }
+import ./run { Budget, Decision, Run }
+import ./town { Town }
+
+pub fn write(run: Run) -> Text {
+  var text = "{run.seed}"
+  for year in run.years {
+    text.add("-{year.decision.budget}")
+    for street in year.decision.granted { text.add(".{street}") }
+  }
+
+  text
+}
+
+// This is none for any text that the page couldn't have written.
+pub fn read_run(text: Str, start: Town) -> Run? {
+  parts = text.split('-').list()
+  var run = Run(try Seed.of(try parts[0].to_int()), start)
+  for part in parts[1..] {
+    decision = try read_decision(part)
+    if run.is_over() or not was_possible(decision, run) { return none }
+    run.advance(decision)
+  }
+
+  run
+}
+
+fn read_decision(text: Str) -> Decision? {
+  var numbers = List<Int>()
+  for number in text.split('.') { numbers.push(try number.to_int()) }
+
+  Decision { budget: try Budget.of(numbers[0]), granted: numbers[1..] }
+}
+
+fn was_possible(decision: Decision, run: Run) -> Bool {
+  asking = requests_after(run, run.years.size).map(request => request.street)
+  has_repeats = Set.of(decision.granted).size < decision.granted.size
+  not has_repeats and decision.granted.all(street => asking.has(street))
+}

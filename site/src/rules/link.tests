@@ -1,0 +1,38 @@
+import ./samples { side_street }
+
+const hamlet = Town { streets: [50, 600, 300].map(life => side_street(life)) }
+
+test "a link has the seed, and each year's budget and grants" {
+  run = read_run("12-150000.2.0-0", hamlet) else panic("it's a good link")
+  expect run.seed == 12
+  expect run.years.map(year => year.decision)
+    == [Decision { budget: 150_000, granted: [2, 0] }, Decision { budget: 0 }]
+}
+
+test "any run reads back from its link" (seed: Seed, years: List<(Budget, Bool)>) {
+  var run = Run(seed, hamlet)
+  for (budget, says_yes) in years {
+    asking = requests_after(run, run.years.size).map(request => request.street)
+    run.advance(Decision { budget: budget / 20, granted: if says_yes { asking } else { [] } })
+  }
+
+  expect read_run(write(run), hamlet) == run
+}
+
+test "a damaged link is refused" {
+  expect read_run(
+    each("", "x", "-7", "7-", "7--5", "1000000", "7-1200001", "7-5.", "7-5.x"),
+    hamlet,
+  ) is none
+}
+
+test "a link can't grant what nobody asked for, or grant it twice" {
+  expect read_run(each("7-9000.1", "7-9000.99", "7-9000.0.0"), hamlet) is none
+}
+
+test "a link has at most thirty years" {
+  expect read_run("7" + "-0".repeat(30), hamlet)?.years.size == 30
+  expect read_run("7" + "-0".repeat(31), hamlet) is none
+}
+
+test "no text makes the reader panic" (text: Text) { _ = read_run(text, hamlet) }
