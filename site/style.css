@@ -65,7 +65,7 @@ main {
   gap: var(--gutter);
   max-width: 102.5rem;
   margin: auto;
-  padding: var(--gutter) 1.25rem 3rem;
+  padding: var(--gutter) 1.25rem 1.25rem;
 }
 .stage { display: grid; gap: var(--gutter); align-content: start; min-width: 0; }
 

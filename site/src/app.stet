@@ -1,6 +1,7 @@
 import site
 import widgets/toasts { ToastList }
 import widgets/tooltips { Tooltips }
+import ./keys { KeyHints }
 import ./state
 import ./views/street_file { StreetFile }
 import ./views/controls { Controls }
@@ -14,7 +15,7 @@ import ./views/verdict { Verdict }
 const config = site.Config { base: "./" }
 
 view Page() {
-  <div class="page">
+  <div on.keydown={keys.press(event)}>
     <Masthead/>
     <Controls/>
     <main>
@@ -25,6 +26,7 @@ view Page() {
       if state.session.is_at_end() { <Verdict/> } else { <Hearing/> }
       <Papers/>
     </main>
+    <KeyHints/>
     if state.open_street is some(id) { <StreetFile id={id}/> }
     <Tooltips/>
     <ToastList/>
