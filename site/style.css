@@ -60,14 +60,16 @@ h1, h2, h3, p { margin: 0; }
 
 main {
   display: grid;
-  grid-template-columns: minmax(0, 1fr) 24rem;
-  align-items: start;
+  grid-template:
+    "towns  hearing"
+    "key    hearing"
+    "trends hearing" 1fr
+    "papers papers" / minmax(0, 1fr) 24rem;
   gap: var(--gutter);
   max-width: 102.5rem;
   margin: auto;
   padding: var(--gutter) 1.25rem 1.25rem;
 }
-.stage { display: grid; gap: var(--gutter); align-content: start; min-width: 0; }
 
 .panel {
   min-width: 0;
@@ -78,7 +80,12 @@ main {
 }
 
 @media (max-width: 1080px) {
-  main { grid-template-columns: minmax(0, 1fr); padding-inline: 0.75rem; }
+  main { grid-template: "towns" "key" "hearing" "trends" "papers" / minmax(0, 1fr); }
+}
+
+@media (max-width: 640px) {
+  :root { --gutter: 0.5rem; }
+  main { padding-inline: 0.5rem; }
 }
 
 @media (prefers-reduced-motion: reduce) {

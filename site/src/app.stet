@@ -19,11 +19,9 @@ view Page() {
     <Masthead/>
     <Controls/>
     <main>
-      <div class="stage">
-        <Towns/>
-        <Trends/>
-      </div>
+      <Towns/>
       if state.session.is_at_end() { <Verdict/> } else { <Hearing/> }
+      <Trends/>
       <Papers/>
     </main>
     <KeyHints/>

@@ -8,3 +8,30 @@ test "the towns start out alike" {
   expect tab.texts(css(".town-worst_first dd")) == ["67", "11", "0", "$2.9M"]
   expect tab.count(css(".town-upkeep .street")) == 53
 }
+
+test "every part of the page fits a phone" {
+  set_time_limit(120s)
+  tab = open_tab("/")
+  tab.resize(360, 740)
+  for (year, paper) in [("0", "Why seal?"), ("9", "Who's next"), ("30", "The books")] {
+    tab.type("Year", year)
+    tab.click(paper)
+    expect not tab.overflows_horizontally(css("html"))
+  }
+}
+
+test "a click on a map opens a street, but dragging a zoomed map doesn't" {
+  set_time_limit(120s)
+  tab = open_tab("/")
+  street = css(".town-upkeep [data-street='49']")
+  tab.click(css(".town-upkeep [aria-label='Zoom in']"))
+  tab.drag(street, css(".town-upkeep [data-street='43']"))
+  expect tab.count(css("dialog")) == 0
+  tab.click(street)
+  expect tab.texts(css("dialog h2")) == ["400 Main St"]
+}
+
+test "no run of clicks and keys breaks the page" {
+  set_time_limit(120s)
+  open_tab("/").run_random_steps(150)
+}

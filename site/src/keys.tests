@@ -18,7 +18,7 @@ test "the keys step, run and switch the maps" {
 
 test "typing in the search box runs no shortcut" {
   tab = open_tab("/")
-  tab.click("The coming year's list")
+  tab.click("Who's next")
   tab.press_in("Search", "n")
   expect tab.texts(css(".clock")) == ["Year 0 of 30"]
 }

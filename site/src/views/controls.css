@@ -40,6 +40,7 @@ li {
   color: var(--muted-foreground);
   font-size: 0.72rem;
 }
+li :global(svg) { max-width: 90%; }
 .winter-mild { background: #e3edf5; color: #2c4a63; }
 .winter-ordinary { background: #c8dcec; color: #2c4a63; }
 .winter-hard { background: #84b1d8; color: #10304c; }
@@ -47,10 +48,19 @@ li {
 li:not(.passed, .current, .winter-unknown) { opacity: 0.45; }
 .current { z-index: 1; outline: 3px solid var(--road-paint); box-shadow: 0 0 0 4px var(--asphalt); }
 
-@media (max-width: 860px) {
+/* The news has room for its longest lines, so that the page doesn't jump from year to year. */
+@media (min-width: 1081px) and (max-width: 1300px) {
+  .news { min-height: 2lh; }
+}
+
+@media (max-width: 1080px) {
   .controls { flex-wrap: wrap; justify-content: space-between; column-gap: 0.5rem; }
   .years { flex-basis: 100%; }
-  .news { min-height: 2lh; font-size: 0.78rem; line-height: 1.3; }
+}
+
+@media (max-width: 760px) {
+  .controls { padding-inline: 0.75rem; }
+  .news { min-height: 2lh; font-size: 0.75rem; line-height: 1.3; }
   ol { gap: 1px; }
   li { font-size: 0.6rem; }
 }

@@ -34,7 +34,7 @@ pub view Controls() {
         if state.session.latest_year() is some(year) {
           {words.news(year.given().conditions)}
         } else {
-          "The towns start out alike. Run the years, and pause whenever you want to step in."
+          "The towns start out alike. Run the years, pause to step in, and click any street for its story."
         }
       </p>
     </div>

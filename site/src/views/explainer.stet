@@ -28,7 +28,7 @@ pub view Explainer() {
 
   <div class="explainer">
     <p class="answer">
-      "Because the money that rebuilds one failed street would seal "
+      "Why seal a decent street? Because the money that rebuilds one failed street would seal "
       <strong>"{rebuild.cost() / seal.cost()} decent ones"</strong>
       ", and buy "
       <strong>"{seal.days_per_dollar() / rebuild.days_per_dollar()} times the road life"</strong>

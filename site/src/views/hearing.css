@@ -1,4 +1,4 @@
-.hearing { display: grid; gap: 0.75rem; border-top: 4px solid var(--road-paint); }
+.hearing { grid-area: hearing; display: flex; flex-direction: column; gap: 0.6rem; border-top: 4px solid var(--road-paint); }
 h2 { font-size: 1.25rem; }
 header p, small, .sums { color: var(--muted-foreground); font-size: 0.82rem; }
 .sums { grid-column: 1 / -1; min-height: 2lh; }
@@ -17,5 +17,10 @@ h3 { color: var(--town); font-size: 0.95rem; }
 .money span { flex-basis: 0; background: var(--grade); }
 .money span[class*="work-"] { box-shadow: inset -1px 0 var(--panel); }
 
-footer { display: grid; gap: 0.5rem; }
+/* The button stays in one place as residents come and go, so that it can be pressed year after year. */
+footer { position: sticky; bottom: 0; display: grid; gap: 0.5rem; margin-block: auto -0.5rem; padding-block: 0.5rem; background: var(--panel); }
 .alert { font-size: 0.82rem; }
+
+@media (max-width: 1080px) {
+  footer { position: static; }
+}

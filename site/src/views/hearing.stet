@@ -73,7 +73,7 @@ view Proposal(policy: Policy) {
     </div>
     <p class="sums">
       "Spends {words.dollars(@plan.spent)} of {words.dollars(@plan.available)}"
-      if @savings > 0 { " (with {words.dollars(@savings)} saved up)" }
+      if @savings > 0 { " (including {words.dollars(@savings)} saved)" }
       " and buys " <strong>"{@plan.mile_years().to_fixed(1)} mile-years"</strong> " of road life."
     </p>
   </section>

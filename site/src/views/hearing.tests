@@ -14,7 +14,7 @@ test "the hearing says what each town would spend, to the dollar" {
     life = F64(jobs.sum(job => job.days_bought * job.lane_feet)) / (365.0 * 5280.0)
     expect tab.texts(css(".proposal.town-{policy.name} .sums")) == [
       "Spends ${spent.with_commas()} of ${(400_000 + saved).with_commas()} "
-        + "(with ${saved.with_commas()} saved up) and buys {life.to_fixed(1)} mile-years of road life.",
+        + "(including ${saved.with_commas()} saved) and buys {life.to_fixed(1)} mile-years of road life.",
     ]
   }
 }

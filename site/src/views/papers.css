@@ -1,2 +1,2 @@
-.papers { grid-column: 1 / -1; padding: 0.5rem 1.25rem 1.25rem; }
+.papers { grid-area: papers; padding: 0.5rem min(1.25rem, 3vw) 1.25rem; }
 .stack { margin-top: 1rem; }

@@ -6,8 +6,8 @@ import ./explainer { Explainer }
 import ./line_up { LineUp }
 
 table Paper | label: Str {
-  why       | "Why seal a decent street?"
-  line_up   | "The coming year's list"
+  why       | "Why seal?"
+  line_up   | "Who's next"
   books     | "The books"
 }
 

@@ -7,7 +7,7 @@ with test_tabs
 
 test "each town's list is in its own order, and shows where the money stops" {
   tab = open_tab("/")
-  tab.click("The coming year's list")
+  tab.click("Who's next")
   for (button, policy) in [
     ("Sealbury's list", Policy.upkeep),
     ("Worstead's list", Policy.worst_first),
@@ -24,7 +24,7 @@ test "each town's list is in its own order, and shows where the money stops" {
 
 test "a granted request heads the list, with its figures" {
   tab = open_tab("/")
-  tab.click("The coming year's list")
+  tab.click("Who's next")
   tab.click("Grant 300 Orchard St")
 
   // It was found with 135 points of life. 865 more, at 38 a year, is 8,308 days, for $105 a foot.

@@ -26,14 +26,17 @@ view TownCard(policy: Policy) {
       <h2>{words.town_name(policy)}</h2>
       <p>{words.motto(policy)}</p>
     </header>
-    <Zoomable label="Streets of {words.town_name(policy)}" zoom={edit @zoom} most={4.0}>
-      <TownMap policy={policy}/>
-    </Zoomable>
+    <div class="frame">
+      <Zoomable label="Streets of {words.town_name(policy)}" zoom={edit @zoom} most={4.0}>
+        <TownMap policy={policy}/>
+      </Zoomable>
+      if state.lens == :inspected { <p class="lens">"Last inspections"</p> }
+    </div>
     <GradeBar policy={policy}/>
     <dl>
       <div><dt>"Average score"</dt><dd>{@standing.score}</dd></div>
       <div><dt>"Poor or failed"</dt><dd>{@standing.bad_streets}</dd></div>
-      <div><dt>"Potholes so far"</dt><dd>{@standing.potholes.with_commas()}</dd></div>
+      <div><dt>"Potholes opened"</dt><dd>{@standing.potholes.with_commas()}</dd></div>
       <div><dt>"Repair backlog"</dt><dd>{words.rough_dollars(@standing.backlog)}</dd></div>
     </dl>
   </section>

@@ -1,4 +1,4 @@
-.trends { display: grid; grid-template-columns: repeat(3, 1fr); gap: var(--gutter); }
+.trends { grid-area: trends; display: grid; grid-template-columns: repeat(3, 1fr); gap: var(--gutter); }
 .panel { display: grid; align-content: start; gap: 0.3rem; padding: 0.6rem 0.75rem; }
 h3 { font-size: 0.9rem; }
 h3 span { color: var(--town); }
@@ -6,6 +6,7 @@ h3 span { color: var(--town); }
 polyline { fill: none; stroke: var(--town); stroke-width: 2.5; stroke-linejoin: round; }
 .town-worst_first polyline { stroke-dasharray: 5 2.5; }
 circle { fill: var(--town); }
+text { fill: var(--muted-foreground); font-size: 12px; text-anchor: middle; }
 rect { fill: var(--grade); }
 
 ul { display: grid; grid-template-columns: 1fr 1fr; gap: 0 0.6rem; margin: 0; padding: 0; list-style: none; font-size: 0.78rem; }

@@ -58,6 +58,9 @@ view Spending(policy: Policy) {
       most={@most_spent}
       unit={:dollars}
     >
+      if @years.is_empty() {
+        <text x={x_of(15.0)} y={y_of(70, 100)}>"Nothing has been spent yet."</text>
+      }
       for at, year in @years key at { <Stack year={year.of(policy)}/> }
     </Chart>
     <ul>

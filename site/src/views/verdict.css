@@ -1,4 +1,4 @@
-.verdict { display: grid; gap: 0.9rem; border-top: 4px solid var(--road-paint); }
+.verdict { grid-area: hearing; display: grid; align-content: start; gap: 0.9rem; border-top: 4px solid var(--road-paint); }
 header p { color: var(--muted-foreground); font-size: 0.88rem; }
 h2 { font-size: 1.5rem; }
 h3 { margin-bottom: 0.2rem; font-size: 0.9rem; }

@@ -29,7 +29,7 @@ pub view Verdict() {
       <li>{grants(@ours)}</li>
       if hindsight.longest_wait(state.session.run) is some(wait) {
         <li>
-          "Upkeep has its losers. In Sealbury, "
+          "Somebody always waits. In Sealbury, "
           <button class="link" on.click={state.show_street(wait.street)}>
             {blocks[wait.street].name}
           </button>

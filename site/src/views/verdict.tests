@@ -11,7 +11,7 @@ test "the final report compares the towns" {
   expect tab.texts(css(".verdict li")) == [
     "To match that score, Worstead would have needed about $950,000 a year. You averaged $400,000.",
     "No request jumped the line.",
-    "Upkeep has its losers. In Sealbury, 300 Depot Ave was poor or failed for 30 of the 30 years.",
+    "Somebody always waits. In Sealbury, 300 Depot Ave was poor or failed for 30 of the 30 years.",
   ]
   expect tab.count(css(".hearing")) == 0
   tab.click("Go back, and decide differently")
