@@ -55,6 +55,8 @@ pub fn set_granted(street: StreetId, is_granted: Bool) {
   @session.set_granted(street, is_granted)
 }
 
+pub fn discard_changes() { @session.discard_changes() }
+
 pub fn show_street(street: StreetId) {
   pause()
   @open_street = street

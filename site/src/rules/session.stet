@@ -61,6 +61,8 @@ pub fn Session.set_granted(edit self, street: StreetId, is_granted: Bool) {
   @draft = Draft { years: @shown, decision }
 }
 
+pub fn Session.discard_changes(edit self) { @draft = none }
+
 pub fn Session.step(edit self) {
   // Years that were played are only ever lost by deciding one of them differently.
   claim (old self).would_replace_years() or @run.years[..(old @run.years).size] == old @run.years

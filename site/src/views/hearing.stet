@@ -23,6 +23,7 @@ pub view Hearing() {
           "You've changed a year that was already played. Running it replaces the run from year "
           "{@year} on."
         </p>
+        <button on.click={state.discard_changes()}>"Keep the year as it was played"</button>
       }
       <button class="primary" on.click={state.go_to(@year)}>
         "Adopt the plan for year {@year}"

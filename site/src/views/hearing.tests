@@ -56,3 +56,15 @@ test "changing a year that was played gives a warning before it replaces the res
   tab.click("Adopt the plan for year 4")
   expect tab.count(css(".winter-unknown")) == 27 and tab.count(css(".hearing .warning")) == 0
 }
+
+test "a change to a year that was played can be taken back, with the later years intact" {
+  tab = open_tab("/?run=7-400000-250000-75000")
+  tab.type("Year", "0")
+  tab.click("Grant 300 Orchard St")
+  tab.type("Yearly budget", "900000")
+  tab.click("Keep the year as it was played")
+  expect tab.texts(css(".funding strong")) == ["$400,000"]
+    and tab.is_visible("Grant 300 Orchard St")
+  tab.type("Year", "3")
+  expect tab.address() == "/?run=7-400000-250000-75000"
+}
