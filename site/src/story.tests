@@ -1,0 +1,48 @@
+// Whole runs of the real town. These check what the page says in general, and audit its rules with
+// plain arithmetic that shares nothing with the planner.
+import ./map/atlas
+import ./rules/conditions { Seed }
+import ./rules/figures { standing }
+import ./rules/plan { Policy }
+import ./rules/requests { requests_after }
+import ./rules/run { Budget, Decision, Run }
+
+test "on the usual budget, upkeep ends well ahead whatever the winters" (seed: Seed) {
+  var run = Run(seed, atlas.starting_town)
+  while not run.is_over() { run.advance(Decision { budget: atlas.usual_budget }) }
+
+  (ours, theirs) = (standing(run, :upkeep, 30), standing(run, :worst_first, 30))
+  expect ours.score >= theirs.score + 15
+  expect ours.potholes < theirs.potholes and ours.backlog < theirs.backlog
+}
+
+test "an auditor finds nothing wrong" (seed: Seed, hearings: List<(Budget, Bool)>) {
+  var run = Run(seed, atlas.starting_town)
+  for (budget, says_yes) in hearings {
+    asking = requests_after(run, run.years.size).map(request => request.street)
+    run.advance(Decision { budget, granted: if says_yes { asking } else { [] } })
+  }
+
+  for policy in Policy.all {
+    var bank = 0
+    for passed, year in run.years {
+      bank += hearings[passed].0
+      for job in year.of(policy).plan.funded() {
+        score = run.town(policy, passed).streets[job.street].inspection.found.score()
+        (name, price) = price_list(score)
+        expect job.treatment.name == name
+        bank -= price * atlas.blocks[job.street].layout.lane_feet
+      }
+
+      expect bank >= 0 and bank == run.town(policy, passed + 1).savings
+    }
+  }
+}
+
+table price_list(score: Int) -> (Str, Int) {
+  0..=29  => ("rebuild", 105)
+  30..=54 => ("repave", 42)
+  55..=69 => ("overlay", 13)
+  70..=84 => ("seal", 4)
+  else    => ("nothing", 0)
+}
