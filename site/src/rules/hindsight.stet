@@ -20,7 +20,7 @@ pub fn without_grants(run: Run) -> Run {
 // The least steady budget at which worst first would have ended with this average score.
 pub fn budget_to_match(run: Run, score: Int) -> Int? {
   for budget in 0..=most_budget by budget_step {
-    var town = run.start
+    var town = copy run.start
     for year in run.years {
       town = TownYear(town, :worst_first, Given { ..year.given(), budget }, []).after
     }
