@@ -38,5 +38,6 @@ test "the timeline shows the winters that have been played, and no others" {
   tab.type("Year", "4")
   tab.type("Year", "1")
   expect tab.count(css(".winter-hard")) == 3 and tab.count(css(".winter-ordinary")) == 1
+  expect tab.count(css(".current.winter-hard + .winter-ordinary")) == 1
   expect tab.has_text(css(".news"), "Hard winter")
 }

@@ -68,3 +68,11 @@ test "a change to a year that was played can be taken back, with the later years
   tab.type("Year", "3")
   expect tab.address() == "/?run=7-400000-250000-75000"
 }
+
+test "the money bar is split between the jobs and what's left" {
+  tab = open_tab("/")
+  bar = ".town-worst_first .money"
+  expect tab.count(css("{bar} span")) == 2
+  expect tab.attribute(css("{bar} .work-rebuild"), "style") == "flex-grow: 302610;"
+  expect tab.attribute(css("{bar} span:last-child"), "style") == "flex-grow: {400_000 - 302_610};"
+}

@@ -1,4 +1,5 @@
 import test_tabs { css, open_tab }
+import ../map/atlas { blocks }
 import ../reference { usual_run }
 
 with test_tabs
@@ -52,4 +53,29 @@ test "both maps have the same digging" {
   dug_up = usual_run(1).years[0].given().conditions.dug_up
   expect tab.count(css("[data-dug]")) == 2 * dug_up.size
   expect dug_up.all(id => tab.count(css("[data-dug='{id}']")) == 2)
+}
+
+test "trucks stand on each block of the road that the news names" {
+  tab = open_tab("/")
+  year = usual_run(30).years.first_where(it => it.given().conditions.truck_road is not none)
+    else panic("some year has a detour")
+  road = year.given().conditions.truck_road else panic("this one does")
+  tab.type("Year", "{year.given().year}")
+  expect tab.has_text(css(".news"), "trucks detoured along {road},")
+  for id, block in blocks {
+    expect tab.count(css("[data-truck='{id}']")) == if block.name.ends_with(road) { 2 } else { 0 }
+  }
+}
+
+test "a failed street is drawn with potholes and cracks, until it's rebuilt" {
+  tab = open_tab("/")
+  street = ".town-upkeep [data-street='2']"
+
+  // 300 Orchard St starts with a score of 11. Each mark in a path begins with an M.
+  expect tab.attribute(css("{street} .potholes"), "d")?.bytes.count(c => c == 'M') == 8
+  expect tab.attribute(css("{street} .cracks"), "d")?.bytes.count(c => c == 'M') == 9
+  tab.click("Grant 300 Orchard St")
+  tab.click("Next year")
+  expect tab.attribute(css("{street} .potholes"), "d") == ""
+  expect tab.attribute(css("{street} .cracks"), "d") == ""
 }

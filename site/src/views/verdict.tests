@@ -45,3 +45,11 @@ test "the budget that the report names does get Worstead to that score, and one 
     expect (score >= 67) == is_enough
   }
 }
+
+test "the report's bars are in proportion to their figures" {
+  tab = open_tab("/")
+  tab.type("Year", "30")
+  potholes = ".verdict section:nth-of-type(2)"
+  expect tab.attribute(css("{potholes} .town-upkeep span span"), "style") == "width: 29%;"
+  expect tab.attribute(css("{potholes} .town-worst_first span span"), "style") == "width: 100%;"
+}
