@@ -1,13 +1,14 @@
+// The whole page. state.stet has what it knows, and rules/ has the simulation.
 import site
 import widgets/toasts { ToastList }
 import widgets/tooltips { Tooltips }
 import ./keys { KeyHints }
 import ./state
-import ./views/street_file { StreetFile }
 import ./views/controls { Controls }
 import ./views/hearing { Hearing }
 import ./views/masthead { Masthead }
 import ./views/papers { Papers }
+import ./views/street_file { StreetFile }
 import ./views/towns { Towns }
 import ./views/trends { Trends }
 import ./views/verdict { Verdict }

@@ -3,8 +3,8 @@ import router
 import widgets/toasts
 import ./map/atlas
 import ./rules/conditions { Seed }
-import ./rules/link
 import ./rules/layout { StreetId }
+import ./rules/link
 import ./rules/requests { Request, requests_after }
 import ./rules/run { Budget, Run }
 import ./rules/session { Session }

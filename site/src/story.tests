@@ -5,7 +5,7 @@ import ./rules/conditions { Seed }
 import ./rules/figures { standing }
 import ./rules/plan { Policy }
 import ./rules/requests { requests_after }
-import ./rules/run { Budget, Decision, Run }
+import ./rules/run { Budget, Decision, Run, most_budget }
 
 test "on the usual budget, upkeep ends well ahead whatever the winters" (seed: Seed) {
   var run = Run(seed, atlas.starting_town)
@@ -14,6 +14,13 @@ test "on the usual budget, upkeep ends well ahead whatever the winters" (seed: S
   (ours, theirs) = (standing(run, :upkeep, 30), standing(run, :worst_first, 30))
   expect ours.score >= theirs.score + 15
   expect ours.potholes < theirs.potholes and ours.backlog < theirs.backlog
+}
+
+test "on the largest budget, the policy makes little difference" (seed: Seed) {
+  var run = Run(seed, atlas.starting_town)
+  while not run.is_over() { run.advance(Decision { budget: most_budget }) }
+
+  expect (standing(run, :upkeep, 30).score - standing(run, :worst_first, 30).score).abs() <= 10
 }
 
 test "an auditor finds nothing wrong" (seed: Seed, hearings: List<(Budget, Bool)>) {

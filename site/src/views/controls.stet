@@ -34,7 +34,8 @@ pub view Controls() {
         if state.session.latest_year() is some(year) {
           {words.news(year.given().conditions)}
         } else {
-          "The towns start out alike. Run the years, pause to step in, and click any street for its story."
+          "The towns start out alike. Run the years, pause to step in, "
+          "and click any street for its story."
         }
       </p>
     </div>

@@ -84,15 +84,18 @@ view Assumptions() {
     <h3>"How these towns work"</h3>
     <ul class="assumptions">
       <li>
-        "Work is proposed from a street's last inspection, which can be three years old. If the street has slipped too far since, the work does half as much."
+        "Work is proposed from a street's last inspection, which can be three years old. "
+        "If the street has slipped too far since, the work does half as much."
       </li>
       <li>
-        "Each seal or overlay does less than the one before, and a street takes only three before it needs repaving."
+        "Each seal or overlay does less than the one before, and a street takes only three "
+        "before it needs repaving."
       </li>
       <li>"Money that isn't spent is saved, and nothing is borrowed."</li>
       <li>"A mile-year is one more year of life for a mile of one lane."</li>
       <li>
-        "The towns and their prices are made up. They show how the trade works, and aren't a forecast for yours."
+        "The towns and their prices are made up. They show how the trade works, and "
+        "aren't a forecast for yours."
       </li>
     </ul>
   </section>

@@ -57,7 +57,8 @@ fn describe(request: Request, prospect: Prospect, is_granted: Bool) -> Text {
     }
     :affordable(job, displaced) => {
       verb = if is_granted { "Granted. It pushes" } else { "It would push" }
-      "{words.price(job)} {verb} out {if displaced.is_empty() { "nothing" } else { words.work(displaced) }}."
+      losers = if displaced.is_empty() { "nothing" } else { words.work(displaced) }
+      "{words.price(job)} {verb} out {losers}."
     }
   }
 }

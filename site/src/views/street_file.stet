@@ -99,5 +99,6 @@ fn outlook(id: StreetId, policy: Policy, street: Street) -> Text {
   if plan.granted.has(id) { return "{price} It's funded, by request." }
   if place < plan.funded_count { return "{price} It's funded." }
 
-  "{price} It waits, since it's number {place + 1} in line and the money covers {plan.funded_count}."
+  "{price} It waits, since it's number {place + 1} in line "
+    + "and the money covers {plan.funded_count}."
 }
