@@ -3,7 +3,7 @@ import ./conditions { usual_wear }
 import ./layout { LaneFeet, StreetId, feet_per_mile }
 import ./pavement { Score }
 import ./street { Street }
-import ./treatment { Treatment, suits, treatment_for }
+import ./treatment { Treatment, listed_price, suits, treatment_for }
 
 const days_per_year = 365
 
@@ -17,10 +17,20 @@ pub data Job {
   idle_years: Int,
 } where days_bought >= 0
 
-pub fn Job.cost(self) -> Int { @treatment.price * @lane_feet }
+pub spec fn Job.listed_cost(self) -> Int { listed_price(@treatment) * @lane_feet }
+
+pub fn Job.cost(self) -> Int {
+  claim result == @listed_cost()
+
+  @treatment.price * @lane_feet
+}
 
 // The days of life that one dollar buys for one foot of one lane.
-pub fn Job.days_per_dollar(self) -> Int { @days_bought / @treatment.price }
+pub fn Job.days_per_dollar(self) -> Int {
+  claim result == @days_bought / listed_price(@treatment)
+
+  @days_bought / @treatment.price
+}
 
 pub fn Job.years_bought(self) -> F64 { F64(@days_bought) / F64(days_per_year) }
 

@@ -10,6 +10,11 @@ test "a seal buys less life than a rebuild, but far more for each dollar" {
   expect (rebuild.cost(), rebuild.days_bought, rebuild.days_per_dollar()) == (105_000, 9125, 86)
 }
 
+test "a price isn't rounded" {
+  costs = [600, 400, 300, 50].map(life => job_for(0, side_street(life, lane_feet: 1003))?.cost())
+  expect costs == [4012, 13_039, 42_126, 105_315]
+}
+
 test "25 more years for half a mile of lane is 12.5 mile-years" {
   expect job_for(0, side_street(50, lane_feet: 2640))?.mile_years() == 12.5
 }

@@ -18,13 +18,23 @@ pub type Plan {
   claim @funded_count <= @queue.size
   claim @spent == total_cost(@queue[..@funded_count]) and @spent <= @available
   // Money is only put by when the next job costs more than what's left.
-  claim @funded_count == @queue.size or @spent + @queue[@funded_count].cost() > @available
+  claim @funded_count == @queue.size or @spent + @queue[@funded_count].listed_cost() > @available
 
-pub spec fn total_cost(jobs: [Job]) -> Int { jobs.sum(job => job.cost()) }
+pub spec fn total_cost(jobs: [Job]) -> Int { jobs.sum(job => job.listed_cost()) }
 
-pub fn Plan.funded(self) -> [Job] { @queue[..@funded_count] }
+pub fn Plan.funded(self) -> [Job] {
+  claim result.size == @funded_count and result.is_prefix_of(@queue)
+
+  @queue[..@funded_count]
+}
+
 pub fn Plan.waiting(self) -> [Job] { @queue[@funded_count..] }
-pub fn Plan.left_over(self) -> Dollars { @available - @spent }
+
+pub fn Plan.left_over(self) -> Dollars {
+  claim result + total_cost(@funded()) == @available
+
+  @available - @spent
+}
 
 pub fn Plan.mile_years(self) -> F64 { @funded().sum(job => job.mile_years()) }
 

@@ -22,6 +22,16 @@ pub spec fn suits(treatment: Treatment, found: Pavement) -> Bool {
   }
 }
 
+// The price list that every bill is held to. As with `suits`, only claims use it.
+pub spec fn listed_price(treatment: Treatment) -> Int {
+  match treatment {
+    :seal => 4
+    :overlay => 13
+    :repave => 42
+    :rebuild => 105
+  }
+}
+
 // An excellent street needs nothing, and one with all its coats has to wait to be repaved.
 pub fn treatment_for(found: Pavement) -> Treatment? {
   claim every treatment: Treatment { (result == treatment) == suits(treatment, found) }
