@@ -50,6 +50,12 @@ pub fn Conditions.wear(self, id: StreetId, layout: Layout, pavement: Pavement) -
   // No street mends by itself, or stays as it was while it has life to lose.
   claim result.life < pavement.life or result.life == 0
 
+  // Coats don't wear off, so they still count at the next inspection.
+  claim result.coats == pavement.coats
+
+  // Not even the worst year takes more than a fifth of a new street's life.
+  claim pavement.life - result.life <= 200
+
   traffic = layout.class.wear * @traffic / 100
   trucks = if @truck_road == layout.road { truck_wear } else { 0 }
   trench = if @dug_up.has(id) { trench_wear } else { 0 }

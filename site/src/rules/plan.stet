@@ -39,6 +39,11 @@ pub fn Plan.left_over(self) -> Dollars {
 pub fn Plan.mile_years(self) -> F64 { @funded().sum(job => job.mile_years()) }
 
 pub fn Plan.funded_job(self, street: StreetId) -> Job? {
+  claim match result {
+    some(job) => job.street == street and @funded().has(job)
+    none => every job in @funded() { job.street != street }
+  }
+
   @funded().first_where(job => job.street == street)
 }
 

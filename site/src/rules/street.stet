@@ -12,6 +12,34 @@ pub data Inspection { found: Pavement, age: Int = 0 }
 // `idle_years` counts the years since the street last had any work.
 pub data Street { layout: Layout, pavement: Pavement, inspection: Inspection, idle_years: Int = 0 }
 
+// This is the standard that a street's year is held to, in which `work` is what was paid for. It's
+// written apart from `treated` and `aged`, so that a slip in those can't change it too.
+pub spec fn Street.is_a_year_on_from(
+  self,
+  before: Street,
+  id: StreetId,
+  year: Int,
+  work: Treatment?,
+  conditions: Conditions,
+) -> Bool {
+  in_summer = if work is some(done) { done.applied_to(before.pavement) } else { before.pavement }
+
+  // The town only learns a street's state on its turn in the rounds, or as work on it is finished.
+  (found, age) = if (id + year) % 4 == 0 {
+    (@pavement, 0)
+  } else if work is not none {
+    (in_summer, 1)
+  } else {
+    (before.inspection.found, before.inspection.age + 1)
+  }
+
+  @layout == before.layout
+    and @pavement == conditions.wear(id, before.layout, in_summer)
+    and @inspection.found == found
+    and @inspection.age == age
+    and @idle_years == (if work is none { before.idle_years + 1 } else { 1 })
+}
+
 // The inspector sees a quarter of the town at the end of each year.
 pub fn is_inspected(id: StreetId, year: Int) -> Bool { (id + year) % inspection_cycle == 0 }
 

@@ -1,5 +1,6 @@
 // One town, and one year in its life.
 import ./conditions { Conditions, YearNumber }
+import ./job { has_no_street_twice }
 import ./layout { StreetId }
 import ./plan { Dollars, Plan, Policy, total_cost }
 import ./street { Street }
@@ -28,14 +29,33 @@ pub type TownYear {
   claim @plan.is_for(@before.streets) and @plan.is_ranked_by(@policy)
   // A street gets the work that was paid for and the year's wear, and nothing else.
   claim @after.streets.size == @before.streets.size
-  claim every id in 0..@before.streets.size {
-    @after.streets[id] == after_year(id, @before.streets[id], @plan, @given)
+  claim every id, street in @before.streets {
+    gets_its_due(id, street, @after.streets[id], @plan, @given)
   }
   // No street gets better unless the town has paid for work on it.
   claim every id in 0..@before.streets.size {
     @after.streets[id].pavement.life <= @before.streets[id].pavement.life
       or @plan.funded().any(job => job.street == id)
   }
+
+// A job that's paid for is done, and a street with no such job gets no work.
+spec fn gets_its_due(
+  id: StreetId,
+  before: Street,
+  after: Street,
+  plan: Plan,
+  given: Given,
+) -> Bool {
+  paid_for = plan.funded()
+  (year, conditions) = (given.year, given.conditions)
+  if paid_for.all(job => job.street != id) {
+    return after.is_a_year_on_from(before, id, year, none, conditions)
+  }
+
+  every job in paid_for {
+    job.street != id or after.is_a_year_on_from(before, id, year, job.treatment, conditions)
+  }
+}
 
 pub fn TownYear.new(town: Town, policy: Policy, given: Given, granted: [StreetId]) -> TownYear {
   claim result.before == town and result.policy == policy and result.given == given
@@ -50,5 +70,8 @@ pub fn TownYear.new(town: Town, policy: Policy, given: Given, granted: [StreetId
 
 // The crews work in summer, before the winter has its turn.
 fn after_year(id: StreetId, street: Street, plan: Plan, given: Given) -> Street {
+  proved require has_no_street_twice(plan.queue)
+  claim gets_its_due(id, street, result, plan, given)
+
   street.treated(plan.funded_job(id)?.treatment).aged(id, given.year, given.conditions)
 }

@@ -60,6 +60,12 @@ pub fn Treatment.applied_to(self, actual: Pavement) -> Pavement {
   // No work leaves a street worse than it was.
   claim result.life >= actual.life
 
+  // Work always helps, unless the street is nearly new, however far it has slipped.
+  claim result.life > actual.life or actual.life >= 900
+
+  // Every coat is counted, until the street is repaved or rebuilt.
+  claim result.coats == if self is :repave | :rebuild { 0 } else { min(actual.coats + 1, 3) }
+
   full_gain = @life_added_to(actual)
   gain = if @is_too_late_for(actual) { full_gain / 2 } else { full_gain }
   coats = if self is :seal | :overlay { min(actual.coats + 1, most_coats) } else { 0 }
