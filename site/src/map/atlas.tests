@@ -13,3 +13,10 @@ test "a street's size follows its length on the map, and its lanes" {
 test "the first inspections are as old as the inspector's rounds would leave them" {
   for id, street in starting_town.streets { expect is_inspected(id, 4 - street.inspection.age) }
 }
+
+// This is what `inspections_keep_up` requires of a run's start.
+test "no first inspection is overdue, or makes a street out to be worse than it is" {
+  for id, street in starting_town.streets {
+    expect street.inspection.age <= id % 4 and street.inspection.found.life >= street.pavement.life
+  }
+}

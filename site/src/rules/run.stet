@@ -26,11 +26,21 @@ pub type Year {
 pub fn Year.given(self) -> read Given { @upkeep.given }
 
 pub fn Year.of(self, policy: Policy) -> read TownYear {
+  claim result.policy == policy
+
   if policy == :upkeep { @upkeep } else { @worst_first }
 }
 
 pub type Run { pub readonly seed: Seed, pub readonly start: Town, pub readonly years: List<Year> }
   claim @years.size <= last_year
+  claim every at, year in @years { year.upkeep.given.year == at + 1 }
+  // What a year brings depends on the seed and the street plan, and on no decision.
+  claim every year in @years {
+    layouts = @start.streets.map(street => street.layout)
+    if conditions_for(@seed, year.upkeep.given.year, layouts) returns conditions {
+      year.upkeep.given.conditions == conditions
+    }
+  }
   // The towns start out alike, and each year picks up just where the last one left off.
   claim every at in 0..@years.size {
     @years[at].upkeep.before == (if at == 0 { @start } else { @years[at - 1].upkeep.after })
@@ -39,18 +49,28 @@ pub type Run { pub readonly seed: Seed, pub readonly start: Town, pub readonly y
     @years[at].worst_first.before
       == (if at == 0 { @start } else { @years[at - 1].worst_first.after })
   }
+  claim every method { @seed == old @seed and @start == old @start }
 
-pub fn Run.new(seed: Seed, start: Town) -> Run { Run { seed, start, years: [] } }
+pub fn Run.new(seed: Seed, start: Town) -> Run {
+  claim result.seed == seed and result.start == start and result.years.is_empty()
+
+  Run { seed, start, years: [] }
+}
 
 pub fn Run.is_over(self) -> Bool { @years.size == last_year }
 
 // A town as it stood after this many years.
 pub fn Run.town(self, policy: Policy, years: Int) -> read Town {
+  require 0 <= years <= @years.size
+  claim years > 0 or result == @start
+  claim years == 0 or result == @years[years - 1].of(policy).after
+
   if years == 0 { @start } else { @years[years - 1].of(policy).after }
 }
 
 pub fn Run.advance(edit self, decision: Decision) {
-  claim if (old self).is_over() { self == old self } else { @years.last()?.decision == decision }
+  claim @years.size == min(old @years.size + 1, 30)
+  claim if old @years.size == 30 { self == old self } else { @years.last()?.decision == decision }
   claim @years[..(old @years).size] == old @years
 
   if @is_over() { return }
@@ -64,7 +84,11 @@ pub fn Run.advance(edit self, decision: Decision) {
 }
 
 // Forgets all but the first `years`, so that the rest can be decided again.
-pub fn Run.rewind_to(edit self, years: Size) { @years.truncate(years) }
+pub fn Run.rewind_to(edit self, years: Size) {
+  claim @years == (old @years)[..min(years, old @years.size)]
+
+  @years.truncate(years)
+}
 
 // Over any number of years, neither town spends a dollar that it wasn't given, or loses one.
 pub proof fn books_balance(run: Run, policy: Policy, years: Int) {
@@ -73,4 +97,20 @@ pub proof fn books_balance(run: Run, policy: Policy, years: Int) {
     == run.years[..years].sum(year => year.decision.budget) + run.start.savings
 
   if years > 0 { books_balance(run, policy, years - 1) }
+}
+
+// An inspection may flatter a street, but it never makes one out to be worse than it is, and it's
+// no older than the street's last turn in the rounds, which is at most three years ago.
+pub spec fn is_up_to_date(town: Town, years: Int) -> Bool {
+  every id, street in town.streets {
+    street.inspection.found.life >= street.pavement.life
+      and street.inspection.age <= (id + years) % 4
+  }
+}
+
+pub proof fn inspections_keep_up(run: Run, policy: Policy, years: Int) {
+  require 0 <= years <= run.years.size and is_up_to_date(run.start, 0)
+  claim is_up_to_date(run.town(policy, years), years)
+
+  if years > 0 { inspections_keep_up(run, policy, years - 1) }
 }
