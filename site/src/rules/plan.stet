@@ -2,6 +2,7 @@
 import ./job { Job, has_no_street_twice, jobs_for, leaves_no_street_out }
 import ./layout { StreetId }
 import ./street { Street }
+import ./treatment { listed_price, treatment_for }
 
 pub type Dollars = Int where it >= 0
 pub type Policy = upkeep | worst_first
@@ -19,6 +20,13 @@ pub type Plan {
   claim @spent == total_cost(@queue[..@funded_count]) and @spent <= @available
   // Money is only put by when the next job costs more than what's left.
   claim @funded_count == @queue.size or @spent + @queue[@funded_count].listed_cost() > @available
+  // The grants head the queue, and each of them is paid.
+  claim every later in 0..@queue.size {
+    every earlier in 0..later {
+      @granted.has(@queue[earlier].street) or not @granted.has(@queue[later].street)
+    }
+  }
+  claim every id in @granted { @queue[..@funded_count].any(job => job.street == id) }
 
 pub spec fn total_cost(jobs: [Job]) -> Int { jobs.sum(job => job.listed_cost()) }
 
@@ -64,6 +72,36 @@ pub spec fn Plan.is_ranked_by(self, policy: Policy) -> Bool {
   }
 }
 
+// What the work that suits a street's last inspection costs. It's 0 if there's no such work.
+pub spec fn quote(streets: [Street], id: StreetId) -> Int {
+  claim result >= 0
+
+  street = streets.get(id) else return 0
+  treatment = treatment_for(street.inspection.found) else return 0
+  listed_price(treatment) * street.layout.lane_feet
+}
+
+pub spec fn total_quote(streets: [Street], ids: [StreetId]) -> Int {
+  ids.sum(id => quote(streets, id))
+}
+
+// Requests are heard in the order that they were granted. Each is accepted, once, if some work
+// suits its street, and the money covers that as well as those that were accepted before it.
+pub spec fn accepted_grants(streets: [Street], asked: [StreetId], available: Int) -> [StreetId] {
+  claim every id in asked {
+    result.has(id) or not (0 < quote(streets, id) <= available - total_quote(streets, result))
+  }
+
+  id = asked.last() else return []
+  earlier = accepted_grants(streets, asked[..asked.size - 1], available)
+  fits = 0 < quote(streets, id) <= available - total_quote(streets, earlier)
+  if fits and not earlier.has(id) { earlier + [id] } else { earlier }
+}
+
+pub spec fn Plan.hears(self, asked: [StreetId], streets: [Street]) -> Bool {
+  @granted == accepted_grants(streets, asked, @available)
+}
+
 pub spec fn Plan.is_for(self, streets: [Street]) -> Bool {
   (every job in @queue { job.is_sound(streets) })
     and has_no_street_twice(@queue)
@@ -76,11 +114,20 @@ pub fn Plan.new(streets: [Street], policy: Policy, available: Dollars, asked: [S
   claim result.available == available
   claim result.is_for(streets) and result.is_ranked_by(policy)
   claim every id in result.granted { asked.has(id) }
+  claim result.hears(asked, streets)
+
+  // No resident goes without work that was granted, and that the town could have paid for too.
+  claim every id in asked {
+    result.funded().any(job => job.street == id)
+      or quote(streets, id) == 0
+      or quote(streets, id) > available - total_quote(streets, result.granted)
+  }
 
   var queue = jobs_for(streets)
-  granted = grants_that_fit(queue, asked, available)
+  granted = grants_that_fit(queue, asked, available, proof_only(streets))
   queue.sort_by(job => (not granted.has(job.street), policy.rank(job), -job.idle_years))
   (funded_count, spent) = pay_in_order(queue, available)
+  proof grants_are_reached(queue, granted, funded_count, available)
   Plan { queue, funded_count, granted, available, spent }
 }
 
@@ -92,11 +139,24 @@ fn Policy.rank(self, job: Job) -> Int {
 }
 
 // A grant that the money doesn't cover is left out, so that it can't hold up all the other work.
-fn grants_that_fit(jobs: [Job], asked: [StreetId], available: Dollars) -> List<StreetId> {
-  claim every id in result { asked.has(id) }
+fn grants_that_fit(
+  jobs: [Job],
+  asked: [StreetId],
+  available: Dollars,
+  streets: ProofOnly<[Street]>,
+) -> List<StreetId> {
+  proved require every job in jobs { job.is_sound(streets) }
+  proved require has_no_street_twice(jobs) and leaves_no_street_out(jobs, streets)
+  claim every id in result { asked.has(id) and jobs.any(job => job.street == id) }
+  claim result == accepted_grants(streets, asked, available)
+  claim cost_of(result, jobs) <= available
 
   var granted = List<StreetId>(), left: Int = available
-  for id in asked {
+  for at, id in asked {
+    invariant granted == accepted_grants(streets, asked[..at], available)
+    invariant left == available - total_quote(streets, granted) and left >= 0
+    invariant left == available - cost_of(granted, jobs)
+
     job = jobs.first_where(it => it.street == id) else continue
     if granted.has(id) or job.cost() > left { continue }
     granted.push(id)
@@ -108,6 +168,11 @@ fn grants_that_fit(jobs: [Job], asked: [StreetId], available: Dollars) -> List<S
 
 // Returns how many jobs the money pays for, and what they cost.
 fn pay_in_order(queue: [Job], available: Dollars) -> (Size, Dollars) {
+  claim result.0 <= queue.size
+    and result.1 == total_cost(queue[..result.0])
+    and result.1 <= available
+  claim result.0 == queue.size or result.1 + queue[result.0].listed_cost() > available
+
   var spent: Dollars = 0
   for at, job in queue {
     invariant spent == total_cost(queue[..at]) and spent <= available
@@ -117,4 +182,26 @@ fn pay_in_order(queue: [Job], available: Dollars) -> (Size, Dollars) {
   }
 
   (queue.size, spent)
+}
+
+spec fn cost_of(granted: [StreetId], jobs: [Job]) -> Int {
+  jobs.sum(job => if granted.has(job.street) { job.listed_cost() } else { 0 })
+}
+
+// If the grants come first and the money covers them, it can't run out before the last of them.
+proof fn grants_are_reached(queue: [Job], granted: [StreetId], count: Int, available: Int) {
+  require 0 <= count <= queue.size and cost_of(granted, queue) <= available
+  require count == queue.size or total_cost(queue[..count]) + queue[count].listed_cost() > available
+  require every later in 0..queue.size {
+    every earlier in 0..later {
+      granted.has(queue[earlier].street) or not granted.has(queue[later].street)
+    }
+  }
+
+  claim every at in count..queue.size { not granted.has(queue[at].street) }
+
+  if count < queue.size and granted.has(queue[count].street) {
+    prove cost_of(granted, queue[..count + 1]) == total_cost(queue[..count + 1])
+    prove cost_of(granted, queue[..count + 1]) <= cost_of(granted, queue)
+  }
 }

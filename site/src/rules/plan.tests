@@ -38,6 +38,12 @@ test "a grant is ignored if it's too dear, repeated, or for a street that needs 
   expect plan.granted == [1] and funded_streets(plan) == [1, 4, 3]
 }
 
+test "grants are accepted in the order that they were made, down to the last dollar" {
+  expect funded_streets(Plan(streets, :upkeep, 147_000, [0, 1])) == [1, 0]
+  expect Plan(streets, :upkeep, 146_999, [0, 1, 3]).granted == [0, 3]
+  expect Plan(streets, :upkeep, 146_999, [1, 0, 3]).granted == [1, 3]
+}
+
 test "of two equal streets, the one that has waited longer goes first" {
   tied = [side_street(0), Street { ..side_street(0), idle_years: 9 }]
   expect funded_streets(Plan(tied, :worst_first, 105_000, [])) == [1]

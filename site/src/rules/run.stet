@@ -20,6 +20,8 @@ pub type Year {
   // Both towns get the same winter, traffic, digging and money.
   claim @upkeep.given == @worst_first.given and @upkeep.given.budget == @decision.budget
   claim @upkeep.policy == :upkeep and @worst_first.policy == :worst_first
+  // The director's grants reach the first town's plan.
+  claim @upkeep.plan.hears(@decision.granted, @upkeep.before.streets)
   // Nothing ever jumps the second town's queue.
   claim @worst_first.plan.granted.is_empty()
 

@@ -60,6 +60,7 @@ spec fn gets_its_due(
 pub fn TownYear.new(town: Town, policy: Policy, given: Given, granted: [StreetId]) -> TownYear {
   claim result.before == town and result.policy == policy and result.given == given
   claim every id in result.plan.granted { granted.has(id) }
+  claim result.plan.hears(granted, town.streets)
 
   plan = town.propose(policy, given.budget, granted)
   var streets = List<Street>()
