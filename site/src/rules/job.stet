@@ -37,13 +37,17 @@ pub fn Job.years_bought(self) -> F64 { F64(@days_bought) / F64(days_per_year) }
 // A mile-year is one more year of life for one mile of one lane.
 pub fn Job.mile_years(self) -> F64 { @years_bought() * F64(@lane_feet) / F64(feet_per_mile) }
 
-// A job is sound if it's for a street of the town, suits that street's last inspection, and has
-// that street's size and score.
+// A job is sound if it's for a street of the town, suits that street's last inspection, and takes
+// every one of its figures from what's on file about that street.
 pub spec fn Job.is_sound(self, streets: [Street]) -> Bool {
   street = streets.get(@street) else return false
-  suits(@treatment, street.inspection.found)
+  found = street.inspection.found
+  life_bought = @treatment.applied_to(found).life - found.life
+  suits(@treatment, found)
     and @lane_feet == street.layout.lane_feet
-    and @score == street.inspection.found.score()
+    and @score == found.score()
+    and @days_bought == life_bought * 365 / usual_wear(street.layout)
+    and @idle_years == street.idle_years
 }
 
 pub fn job_for(id: StreetId, street: Street) -> Job? {

@@ -4,6 +4,8 @@ import ./layout { StreetId }
 import ./street { Street }
 import ./treatment { listed_price, treatment_for }
 
+part proofs/plan
+
 pub type Dollars = Int where it >= 0
 pub type Policy = upkeep | worst_first
 
@@ -63,11 +65,21 @@ spec fn Policy.allows(self, first: Job, second: Job) -> Bool {
   }
 }
 
+// The whole order: grants first, and then the policy's. Of two equal jobs, the street that has gone
+// longer without work is first, or else the one that's listed first, so no two jobs ever tie.
+spec fn Policy.puts_ahead(self, first: Job, second: Job, granted: [StreetId]) -> Bool {
+  if granted.has(first.street) != granted.has(second.street) { return granted.has(first.street) }
+  if @allows(first, second) != @allows(second, first) { return @allows(first, second) }
+  if first.idle_years != second.idle_years { return first.idle_years > second.idle_years }
+  first.street < second.street
+}
+
 // Only a granted request goes ahead of its turn.
 pub spec fn Plan.is_ranked_by(self, policy: Policy) -> Bool {
   every later in 0..@queue.size {
     every earlier in 0..later {
-      @granted.has(@queue[earlier].street) or policy.allows(@queue[earlier], @queue[later])
+      (@granted.has(@queue[earlier].street) or policy.allows(@queue[earlier], @queue[later]))
+        and policy.puts_ahead(@queue[earlier], @queue[later], @granted)
     }
   }
 }
@@ -108,6 +120,17 @@ pub spec fn Plan.is_for(self, streets: [Street]) -> Bool {
     and leaves_no_street_out(@queue, streets)
 }
 
+// Every plan that's proposed or run is held to this.
+pub spec fn Plan.is_right_for(
+  self,
+  streets: [Street],
+  policy: Policy,
+  available: Int,
+  asked: [StreetId],
+) -> Bool {
+  @available == available and @is_for(streets) and @is_ranked_by(policy) and @hears(asked, streets)
+}
+
 // The town never skips a job to reach a cheaper one. It saves up instead, or a main road's rebuild
 // could be passed over for ever.
 pub fn Plan.new(streets: [Street], policy: Policy, available: Dollars, asked: [StreetId]) -> Plan {
@@ -125,7 +148,7 @@ pub fn Plan.new(streets: [Street], policy: Policy, available: Dollars, asked: [S
 
   var queue = jobs_for(streets)
   granted = grants_that_fit(queue, asked, available, proof_only(streets))
-  queue.sort_by(job => (not granted.has(job.street), policy.rank(job), -job.idle_years))
+  queue.sort_by(job => (not granted.has(job.street), policy.rank(job), -job.idle_years, job.street))
   (funded_count, spent) = pay_in_order(queue, available)
   proof grants_are_reached(queue, granted, funded_count, available)
   Plan { queue, funded_count, granted, available, spent }
@@ -188,20 +211,41 @@ spec fn cost_of(granted: [StreetId], jobs: [Job]) -> Int {
   jobs.sum(job => if granted.has(job.street) { job.listed_cost() } else { 0 })
 }
 
-// If the grants come first and the money covers them, it can't run out before the last of them.
-proof fn grants_are_reached(queue: [Job], granted: [StreetId], count: Int, available: Int) {
-  require 0 <= count <= queue.size and cost_of(granted, queue) <= available
-  require count == queue.size or total_cost(queue[..count]) + queue[count].listed_cost() > available
-  require every later in 0..queue.size {
-    every earlier in 0..later {
-      granted.has(queue[earlier].street) or not granted.has(queue[later].street)
-    }
+// The two lists differ in nothing but their streets' true states.
+pub spec fn look_alike(streets: [Street], others: [Street]) -> Bool {
+  streets.size == others.size and every id, street in streets {
+    street.layout == others[id].layout
+      and street.inspection == others[id].inspection
+      and street.idle_years == others[id].idle_years
+  }
+}
+
+// The console can't peek. Only one plan is right for what's on file, whatever the streets are
+// really like, down to its order and its last dollar.
+pub proof fn only_one_plan_is_right(
+  plan: Plan,
+  streets: [Street],
+  other: Plan,
+  others: [Street],
+  policy: Policy,
+  available: Int,
+  asked: [StreetId],
+) {
+  require look_alike(streets, others)
+  require plan.is_right_for(streets, policy, available, asked)
+  require other.is_right_for(others, policy, available, asked)
+  claim plan == other
+
+  same_grants(streets, others, asked, available)
+  prove every job in plan.queue { other.queue.has(job) } by {
+    is_on_both(job, streets, other, others)
   }
 
-  claim every at in count..queue.size { not granted.has(queue[at].street) }
-
-  if count < queue.size and granted.has(queue[count].street) {
-    prove cost_of(granted, queue[..count + 1]) == total_cost(queue[..count + 1])
-    prove cost_of(granted, queue[..count + 1]) <= cost_of(granted, queue)
+  prove every job in other.queue { plan.queue.has(job) } by {
+    is_on_both(job, others, plan, streets)
   }
+
+  same_members_sorted(plan.queue, other.queue, (a, b) => policy.puts_ahead(a, b, plan.granted))
+  stops_no_sooner(plan, other)
+  stops_no_sooner(other, plan)
 }

@@ -1,4 +1,4 @@
-import ./pavement { Life }
+import ./pavement { Life, Pavement }
 import ./samples { side_street }
 
 // These cost $105,000 to rebuild, $42,000 to repave, $13,000 to overlay and $4,000 to seal.
@@ -47,6 +47,13 @@ test "grants are accepted in the order that they were made, down to the last dol
 test "of two equal streets, the one that has waited longer goes first" {
   tied = [side_street(0), Street { ..side_street(0), idle_years: 9 }]
   expect funded_streets(Plan(tied, :worst_first, 105_000, [])) == [1]
+}
+
+test "of two streets that are alike on file, the one that's listed first goes first" {
+  slipped = Street { ..side_street(600), pavement: Pavement { life: 10 } }
+  tied = each([side_street(600), slipped], [slipped, side_street(600)])
+  plan = Plan(tied, each(Policy.upkeep, :worst_first), 4000, [])
+  expect funded_streets(plan) == [0] and plan.queue.map(job => job.days_bought) == [1728, 1728]
 }
 
 test "every grant that a plan accepts is funded" (lives: List<Life>, asked: List<u8>, money: u16) {

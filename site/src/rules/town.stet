@@ -2,7 +2,7 @@
 import ./conditions { Conditions, YearNumber }
 import ./job { has_no_street_twice }
 import ./layout { StreetId }
-import ./plan { Dollars, Plan, Policy, total_cost }
+import ./plan { Dollars, Plan, Policy, look_alike, only_one_plan_is_right, total_cost }
 import ./street { Street }
 
 pub data Town { streets: List<Street>, savings: Dollars = 0 }
@@ -11,6 +11,8 @@ pub data Town { streets: List<Street>, savings: Dollars = 0 }
 pub data Given { year: YearNumber, budget: Dollars, conditions: Conditions }
 
 pub fn Town.propose(self, policy: Policy, budget: Dollars, granted: [StreetId]) -> Plan {
+  claim result.is_right_for(@streets, policy, budget + @savings, granted)
+
   Plan(@streets, policy, budget + @savings, granted)
 }
 
@@ -75,4 +77,15 @@ fn after_year(id: StreetId, street: Street, plan: Plan, given: Given) -> Street 
   claim gets_its_due(id, street, result, plan, given)
 
   street.treated(plan.funded_job(id)?.treatment).aged(id, given.year, given.conditions)
+}
+
+// The streets' true states make no difference to the plan that's run, and nor does the coming winter.
+pub proof fn runs_by_the_inspections(year: TownYear, other: TownYear, granted: [StreetId]) {
+  require look_alike(year.before.streets, other.before.streets) and year.policy == other.policy
+  require year.given.budget == other.given.budget and year.before.savings == other.before.savings
+  require year.plan.hears(granted, year.before.streets)
+  require other.plan.hears(granted, other.before.streets)
+  claim year.plan == other.plan
+
+  only_one_plan_is_right(year.plan, year.before.streets, other.plan, other.before.streets, year.policy, year.plan.available, granted)
 }
