@@ -1,6 +1,6 @@
 // The director's place in a run. She can look at any year, and decide it again.
 import ./layout { StreetId }
-import ./plan { Plan, Policy }
+import ./plan { Plan, Policy, only_one_plan_is_right }
 import ./run { Budget, Decision, Run, Year, last_year }
 import ./town { Town }
 
@@ -15,15 +15,28 @@ pub type Session {
   draft: Draft? = none,
 }
   claim @shown <= @run.years.size
+  // Nothing that the director does changes the winters, or how the towns started.
+  claim every method { @run.seed == old @run.seed and @run.start == old @run.start }
+  // Only running a year changes the run.
+  claim every method except [step, go_to] { @run == old @run and @shown == old @shown }
 
 // A session opens at the latest year of its run.
 pub fn Session.new(run: Run, first_budget: Budget) -> Session {
+  claim result.run == run and result.shown == run.years.size
+  claim result.decision()
+    == Decision { budget: run.years.last()?.decision.budget else first_budget }
+
   Session { run, shown: run.years.size, first_budget }
 }
 
 pub fn Session.is_at_end(self) -> Bool { @shown == last_year }
 
-pub fn Session.town(self, policy: Policy) -> read Town { @run.town(policy, @shown) }
+pub fn Session.town(self, policy: Policy) -> read Town {
+  claim @shown > 0 or result == @run.start
+  claim @shown == 0 or result == @run.years[@shown - 1].of(policy).after
+
+  @run.town(policy, @shown)
+}
 
 // The year that has just ended.
 pub fn Session.latest_year(self) -> read Year? { @run.years.get(@shown - 1) }
@@ -40,6 +53,11 @@ pub fn Session.decision(self) -> Decision {
 }
 
 pub fn Session.proposal(self, policy: Policy) -> Plan {
+  spec town = @run.town(policy, @shown)
+  spec asked = if policy == :upkeep { @decision().granted } else { [] }
+  claim result.spent <= @decision().budget + town.savings
+  claim result.is_right_for(town.streets, policy, @decision().budget + town.savings, asked)
+
   decision = @decision()
   granted = if policy == :upkeep { decision.granted } else { [] }
   @town(policy).propose(policy, decision.budget, granted)
@@ -47,27 +65,60 @@ pub fn Session.proposal(self, policy: Policy) -> Plan {
 
 // Whether the coming year has been played before, with some other decision.
 pub fn Session.would_replace_years(self) -> Bool {
+  claim result == (@shown < @run.years.size and @run.years[@shown].decision != @decision())
+
   @run.years.get(@shown) is some(played) and played.decision != @decision()
 }
 
 pub fn Session.set_budget(edit self, budget: Budget) {
+  claim @decision().budget == budget and @decision().granted == (old self).decision().granted
+
   @draft = Draft { years: @shown, decision: Decision { ..@decision(), budget } }
 }
 
 pub fn Session.set_granted(edit self, street: StreetId, is_granted: Bool) {
+  spec others = (old self).decision().granted.filter(id => id != street)
+  claim @decision().budget == (old self).decision().budget
+
+  // A new grant comes after the others, so it can't take their money.
+  claim @decision().granted == if is_granted { others + [street] } else { others }
+
   var decision = @decision()
   decision.granted.retain(id => id != street)
   if is_granted { decision.granted.push(street) }
   @draft = Draft { years: @shown, decision }
 }
 
-pub fn Session.discard_changes(edit self) { @draft = none }
+pub fn Session.discard_changes(edit self) {
+  claim not @would_replace_years()
+
+  @draft = none
+}
+
+// The run has the coming year as the hearing shows it: the same decision, and the very same plans.
+spec fn Session.was_adopted_in(self, run: Run) -> Bool {
+  year = run.years.get(@shown) else return false
+  year.decision == @decision() and every policy: Policy {
+    if @proposal(policy) returns plan { year.of(policy).plan == plan }
+  }
+}
 
 pub fn Session.step(edit self) {
   // Years that were played are only ever lost by deciding one of them differently.
   claim (old self).would_replace_years() or @run.years[..(old @run.years).size] == old @run.years
+  claim @run.years[..old @shown] == (old @run.years)[..old @shown]
+  claim @shown == min(old @shown + 1, 30)
+  claim old @shown == 30 or (old self).was_adopted_in(@run)
+
+  claim if old @draft is none { @draft is none }
+
+  // After a new year, its budget stands, and its grants are over.
+  claim if @run != old @run {
+    @shown == @run.years.size and @decision() == Decision { budget: (old self).decision().budget }
+  }
 
   if @is_at_end() { return }
+  spec before = self
   decision = @decision()
   if @would_replace_years() { @run.rewind_to(@shown) }
   if @shown == @run.years.size {
@@ -75,13 +126,58 @@ pub fn Session.step(edit self) {
     @draft = none
   }
 
+  proof runs_as_proposed(before, @run)
   @shown += 1
 }
 
 // Going forward runs any years on the way that haven't been played.
 pub fn Session.go_to(edit self, years: Int) {
+  claim @shown == min(max(years, 0), 30)
+
+  // Looking back changes nothing, and going forward leaves the years behind her as they were.
+  claim years > old @shown or @run == old @run
+  claim @run.years[..old @shown] == (old @run.years)[..old @shown]
+  claim if old @shown < min(years, 30) { (old self).was_adopted_in(@run) }
+
+  // With no change waiting to be run, no played year is lost.
+  claim if old @draft is none { (old @run.years).is_prefix_of(@run.years) }
+
   target = years.clamp(0, last_year)
-  while @shown < target { @step() }
+  while @shown < target {
+    invariant old @shown <= @shown and (@shown > old @shown or identical(self, old self))
+    invariant @shown == old @shown or (old self).was_adopted_in(@run)
+    invariant if old @draft is none { @draft is none and (old @run.years).is_prefix_of(@run.years) }
+
+    @step()
+  }
 
   @shown = Size(target)
+}
+
+proof fn runs_as_proposed(session: Session, run: Run) {
+  require session.shown < run.years.size and run.years[session.shown].decision == session.decision()
+  require every policy: Policy {
+    run.years[session.shown].of(policy).before == session.town(policy)
+  }
+
+  claim session.was_adopted_in(run)
+
+  year = run.years[session.shown]
+  prove every policy: Policy {
+    if session.proposal(policy) returns plan { year.of(policy).plan == plan }
+  } by {
+    if session.proposal(policy) returns plan {
+      streets = session.town(policy).streets
+      asked = if policy == :upkeep { year.decision.granted } else { [] }
+      only_one_plan_is_right(
+        year.of(policy).plan,
+        streets,
+        plan,
+        streets,
+        policy,
+        plan.available,
+        asked,
+      )
+    }
+  }
 }

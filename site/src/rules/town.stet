@@ -79,7 +79,8 @@ fn after_year(id: StreetId, street: Street, plan: Plan, given: Given) -> Street 
   street.treated(plan.funded_job(id)?.treatment).aged(id, given.year, given.conditions)
 }
 
-// The streets' true states make no difference to the plan that's run, and nor does the coming winter.
+// The streets' true states make no difference to the plan that's run, and nor does the coming
+// winter.
 pub proof fn runs_by_the_inspections(year: TownYear, other: TownYear, granted: [StreetId]) {
   require look_alike(year.before.streets, other.before.streets) and year.policy == other.policy
   require year.given.budget == other.given.budget and year.before.savings == other.before.savings
@@ -87,5 +88,8 @@ pub proof fn runs_by_the_inspections(year: TownYear, other: TownYear, granted: [
   require other.plan.hears(granted, other.before.streets)
   claim year.plan == other.plan
 
-  only_one_plan_is_right(year.plan, year.before.streets, other.plan, other.before.streets, year.policy, year.plan.available, granted)
+  only_one_plan_is_right(
+    year.plan, year.before.streets, other.plan, other.before.streets, year.policy,
+    year.plan.available, granted,
+  )
 }
