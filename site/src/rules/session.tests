@@ -1,3 +1,5 @@
+import ./link
+import ./requests { requests_after }
 import ./samples { side_street }
 
 const hamlet = Town { streets: [50, 300, 600, 950].map(life => side_street(life)) }
@@ -58,4 +60,72 @@ test "the plan that's proposed is the plan that's run" (years: u8, budget: Budge
   proposed = Policy.all.map(policy => session.proposal(policy))
   session.step()
   expect proposed == Policy.all.map(policy => session.run.years[years % 30].of(policy).plan)
+}
+
+// There are few choices, so that a year is often decided again, or decided as it was before.
+type Few = Int where 0 <= it <= 5
+type Move = step | go_to(Few) | set_budget(Few) | toggle_grant(Few) | discard_changes
+
+// All that a session has to remember: the years' decisions, her place, and one unrun change.
+data Notes { played: List<Decision> = [], shown: Int = 0, change: (Int, Decision)? = none }
+
+fn Notes.coming(self) -> Decision {
+  if @change is some((year, decision)) and year == @shown { return decision }
+  if @shown < @played.size { return @played[@shown] }
+  Decision { budget: @played.last()?.budget else 20_000 }
+}
+
+fn Notes.run_a_year(edit self) {
+  if @shown == 30 { return }
+  decision = @coming()
+  if @played.get(@shown) != decision {
+    @played = @played[..@shown] + [decision]
+    @change = none
+  }
+
+  @shown += 1
+}
+
+test "after any moves, a session agrees with plain notes, and its link reads back" (
+  moves: List<Move>,
+) {
+  var session = session_at(0), notes = Notes {}
+  for move in moves {
+    match move {
+      :step => {
+        session.step()
+        notes.run_a_year()
+      }
+      :go_to(years) => {
+        session.go_to(years)
+        while notes.shown < years { notes.run_a_year() }
+        notes.shown = years
+      }
+      :set_budget(tens) => {
+        session.set_budget(tens * 10_000)
+        notes.change = (notes.shown, Decision { ..notes.coming(), budget: tens * 10_000 })
+      }
+      :toggle_grant(choice) => {
+        requests = requests_after(session.run, session.shown)
+        street = requests.get(choice % 2)?.street else continue
+        var decision = notes.coming()
+        session.set_granted(street, not decision.granted.has(street))
+        match decision.granted.find(street) {
+          some(at) => _ = decision.granted.remove(at)
+          none => decision.granted.push(street)
+        }
+
+        notes.change = (notes.shown, decision)
+      }
+      :discard_changes => {
+        session.discard_changes()
+        notes.change = none
+      }
+    }
+
+    expect session.shown == notes.shown and session.decision() == notes.coming()
+    expect session.run.years.map(year => year.decision) == notes.played
+  }
+
+  expect link.read_run(link.write(session.run), hamlet) == session.run
 }
