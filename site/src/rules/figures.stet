@@ -2,7 +2,7 @@
 import ./conditions { Winter }
 import ./pavement { Grade }
 import ./plan { Policy }
-import ./run { Run }
+import ./run { Run, books_balance }
 import ./town { Town, TownYear }
 import ./treatment { Treatment }
 
@@ -41,6 +41,13 @@ pub fn spent_on(year: TownYear, treatment: Treatment) -> Int {
 pub data Standing { score: Int, bad_streets: Int, backlog: Int, potholes: Int, spent: Int }
 
 pub fn standing(run: Run, policy: Policy, years: Int) -> Standing {
+  require 0 <= years <= run.years.size
+
+  // The total that the books show accounts for every dollar that isn't in savings.
+  claim result.spent + run.town(policy, years).savings
+    == run.years[..years].sum(year => year.decision.budget) + run.start.savings
+
+  proof books_balance(run, policy, years)
   town = run.town(policy, years)
   played = run.years[..years]
   Standing {

@@ -17,7 +17,7 @@ pub fn write(run: Run) -> Text {
   text
 }
 
-// This is none for any text that the page couldn't have written.
+// This is none for damaged text, and for any run that the page couldn't have played.
 pub fn read_run(text: Str, start: Town) -> Run? {
   parts = text.split('-').list()
   var run = Run(try Seed.of(try parts[0].to_int()), start)

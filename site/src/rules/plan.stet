@@ -23,14 +23,18 @@ pub type Plan {
   // Money is only put by when the next job costs more than what's left.
   claim @funded_count == @queue.size or @spent + @queue[@funded_count].listed_cost() > @available
   // The grants head the queue, and each of them is paid.
-  claim every later in 0..@queue.size {
-    every earlier in 0..later {
-      @granted.has(@queue[earlier].street) or not @granted.has(@queue[later].street)
-    }
-  }
+  claim grants_lead(@queue, @granted)
   claim every id in @granted { @queue[..@funded_count].any(job => job.street == id) }
 
 pub spec fn total_cost(jobs: [Job]) -> Int { jobs.sum(job => job.listed_cost()) }
+
+spec fn grants_lead(queue: [Job], granted: [StreetId]) -> Bool {
+  every later in 0..queue.size {
+    every earlier in 0..later {
+      granted.has(queue[earlier].street) or not granted.has(queue[later].street)
+    }
+  }
+}
 
 pub fn Plan.funded(self) -> [Job] {
   claim result.size == @funded_count and result.is_prefix_of(@queue)
@@ -139,6 +143,9 @@ pub fn Plan.new(streets: [Street], policy: Policy, available: Dollars, asked: [S
   claim every id in result.granted { asked.has(id) }
   claim result.hears(asked, streets)
 
+  // A grant that's left out really was too dear, so its turn in the line doesn't come either.
+  claim every job in result.funded() { result.granted.has(job.street) or not asked.has(job.street) }
+
   // No resident goes without work that was granted, and that the town could have paid for too.
   claim every id in asked {
     result.funded().any(job => job.street == id)
@@ -151,6 +158,13 @@ pub fn Plan.new(streets: [Street], policy: Policy, available: Dollars, asked: [S
   queue.sort_by(job => (not granted.has(job.street), policy.rank(job), -job.idle_years, job.street))
   (funded_count, spent) = pay_in_order(queue, available)
   proof grants_are_reached(queue, granted, funded_count, available)
+  prove every at in 0..funded_count {
+    granted.has(queue[at].street) or not asked.has(queue[at].street)
+  } by {
+    paid_after_the_grants(queue, granted, funded_count, at)
+    prove queue[at].listed_cost() == quote(streets, queue[at].street)
+  }
+
   Plan { queue, funded_count, granted, available, spent }
 }
 
@@ -172,7 +186,7 @@ fn grants_that_fit(
   proved require has_no_street_twice(jobs) and leaves_no_street_out(jobs, streets)
   claim every id in result { asked.has(id) and jobs.any(job => job.street == id) }
   claim result == accepted_grants(streets, asked, available)
-  claim cost_of(result, jobs) <= available
+  claim cost_of(result, jobs) == total_quote(streets, result) <= available
 
   var granted = List<StreetId>(), left: Int = available
   for at, id in asked {

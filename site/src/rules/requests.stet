@@ -2,7 +2,7 @@
 import random
 import ./job { Job, job_for }
 import ./layout { StreetId }
-import ./plan { Plan }
+import ./plan { Plan, accepted_grants, quote }
 import ./run { Decision, Run }
 import ./town { Town }
 
@@ -52,6 +52,20 @@ pub type Prospect =
   | too_dear(job: Job, shortfall: Int)
 
 pub fn prospect_of(street: StreetId, town: Town, decision: Decision) -> Prospect {
+  spec accepted =
+    accepted_grants(town.streets, decision.granted + [street], decision.budget + town.savings)
+
+  // The work that a resident is offered suits her street's last inspection too.
+  claim match result {
+    :nothing_suits => quote(town.streets, street) == 0
+    :planned(job) | :affordable(job, _) | :too_dear(job, _) =>
+      job.street == street and job.is_sound(town.streets)
+  }
+
+  // A request is only called affordable if granting it gets it paid, and too dear if it doesn't.
+  claim if result is :affordable(_, _) { accepted.has(street) }
+  claim if result is :too_dear(_, _) { not accepted.has(street) }
+
   job = job_for(street, town.streets[street]) else return :nothing_suits
   refused = town.propose(:upkeep, decision.budget, decision.granted.filter(id => id != street))
   if refused.funded_job(street) is not none { return :planned(job) }

@@ -51,3 +51,29 @@ test "a hearing has at most three requests, for different bad streets" (seed: Se
   expect streets.size <= 3 and Set.of(streets).size == streets.size
   expect streets.all(id => run.town(:upkeep, years % 30).streets[id].pavement.score() < 55)
 }
+
+type Few = Int where 0 <= it <= 3
+
+test "what a resident is told comes true" (thousands: u8, others: List<Few>, street: Few) {
+  refusal = Decision { budget: Int(thousands) * 1000, granted: others.filter(id => id != street) }
+  grant = Decision { ..refusal, granted: refusal.granted + [street] }
+  (if_refused, if_granted) = (treated_after(refusal), treated_after(grant))
+  match prospect_of(street, hamlet, refusal) {
+    :nothing_suits => panic("some work suits each of these streets")
+    :planned(_) => expect if_refused.has(street)
+    :affordable(_, displaced) => {
+      expect if_granted.has(street) and not if_refused.has(street)
+      expect displaced.map(job => job.street).sorted()
+        == if_refused.filter(id => not if_granted.has(id))
+    }
+    :too_dear(_, shortfall) => expect shortfall > 0 and not if_granted.has(street)
+  }
+}
+
+// The streets that end the year better than they began it.
+fn treated_after(decision: Decision) -> List<StreetId> {
+  var run = Run(1, hamlet)
+  run.advance(decision)
+  after = run.town(:upkeep, 1).streets
+  [0, 1, 2, 3].filter(id => after[id].pavement.life > hamlet.streets[id].pavement.life)
+}

@@ -37,16 +37,24 @@ proof fn is_on_both(job: Job, streets: [Street], other: Plan, others: [Street]) 
 proof fn grants_are_reached(queue: [Job], granted: [StreetId], count: Int, available: Int) {
   require 0 <= count <= queue.size and cost_of(granted, queue) <= available
   require count == queue.size or total_cost(queue[..count]) + queue[count].listed_cost() > available
-  require every later in 0..queue.size {
-    every earlier in 0..later {
-      granted.has(queue[earlier].street) or not granted.has(queue[later].street)
-    }
-  }
-
+  require grants_lead(queue, granted)
   claim every at in count..queue.size { not granted.has(queue[at].street) }
 
   if count < queue.size and granted.has(queue[count].street) {
     prove cost_of(granted, queue[..count + 1]) == total_cost(queue[..count + 1])
     prove cost_of(granted, queue[..count + 1]) <= cost_of(granted, queue)
+  }
+}
+
+// Any other job that's paid for fits beside all of the grants.
+proof fn paid_after_the_grants(queue: [Job], granted: [StreetId], count: Int, at: Int) {
+  require 0 <= at < count <= queue.size and grants_lead(queue, granted)
+  claim granted.has(queue[at].street)
+    or cost_of(granted, queue) + queue[at].listed_cost() <= total_cost(queue[..count])
+
+  if not granted.has(queue[at].street) {
+    prove cost_of(granted, queue[at..]) == 0
+    prove cost_of(granted, queue[..at]) <= total_cost(queue[..at])
+    prove total_cost(queue[..at + 1]) <= total_cost(queue[..count])
   }
 }
