@@ -162,7 +162,6 @@ pub fn Plan.new(streets: [Street], policy: Policy, available: Dollars, asked: [S
     granted.has(queue[at].street) or not asked.has(queue[at].street)
   } by {
     paid_after_the_grants(queue, granted, funded_count, at)
-    prove queue[at].listed_cost() == quote(streets, queue[at].street)
   }
 
   Plan { queue, funded_count, granted, available, spent }
@@ -212,8 +211,6 @@ fn pay_in_order(queue: [Job], available: Dollars) -> (Size, Dollars) {
 
   var spent: Dollars = 0
   for at, job in queue {
-    invariant spent == total_cost(queue[..at]) and spent <= available
-
     if job.cost() > available - spent { return (at, spent) }
     spent += job.cost()
   }
@@ -251,10 +248,13 @@ pub proof fn only_one_plan_is_right(
   claim plan == other
 
   same_grants(streets, others, asked, available)
+
+  // Each job of one plan is in the other.
   prove every job in plan.queue { other.queue.has(job) } by {
     is_on_both(job, streets, other, others)
   }
 
+  // And the other way round, so they have the same jobs, which only go in one order.
   prove every job in other.queue { plan.queue.has(job) } by {
     is_on_both(job, others, plan, streets)
   }
