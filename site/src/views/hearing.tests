@@ -76,3 +76,17 @@ test "the money bar is split between the jobs and what's left" {
   expect tab.attribute(css("{bar} .work-rebuild"), "style") == "flex-grow: 302610;"
   expect tab.attribute(css("{bar} span:last-child"), "style") == "flex-grow: {400_000 - 302_610};"
 }
+
+test "after a cut and a grant, the books show just what the hearing said would be spent" {
+  tab = open_tab("/")
+  tab.click("Next year")
+  tab.type("Yearly budget", "325000")
+  tab.click("Grant 300 Orchard St")
+  promised = tab.texts(css(".proposal .sums")).map(sums => Text(sums.words().list()[1]))
+  tab.click("Adopt the plan for year 2")
+  tab.click("The books")
+  row = tab.texts(css(".papers tbody td"))[..6]
+  expect [row[0], row[1], row[2], row[4]] == ["2", "$325,000", promised[0], promised[1]]
+  expect tab.count(css(".town-upkeep [data-work='2']")) == 1
+  expect tab.count(css(".town-worst_first [data-work='2']")) == 0
+}
