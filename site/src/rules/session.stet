@@ -48,6 +48,16 @@ pub fn Session.standing_budget(self) -> Budget {
 
 // What will be done in the coming year, as things stand.
 pub fn Session.decision(self) -> Decision {
+  // A change only counts in the year that it was made for. Any other year stays as it was played,
+  // and a new one has the latest budget and no grants.
+  spec is_changed = @draft?.years == @shown
+  claim if is_changed { result == @draft?.decision }
+  claim if not is_changed and @shown < @run.years.size { result == @run.years[@shown].decision }
+  claim if not is_changed and @shown == @run.years.size {
+    result.granted.is_empty()
+      and result.budget == (@run.years.last()?.decision.budget else @first_budget)
+  }
+
   if @draft is some(draft) and draft.years == @shown { return draft.decision }
   @run.years.get(@shown)?.decision else Decision { budget: @standing_budget() }
 }
@@ -71,6 +81,7 @@ pub fn Session.would_replace_years(self) -> Bool {
 }
 
 pub fn Session.set_budget(edit self, budget: Budget) {
+  claim @draft?.years == @shown
   claim @decision().budget == budget and @decision().granted == (old self).decision().granted
 
   @draft = Draft { years: @shown, decision: Decision { ..@decision(), budget } }
@@ -78,7 +89,7 @@ pub fn Session.set_budget(edit self, budget: Budget) {
 
 pub fn Session.set_granted(edit self, street: StreetId, is_granted: Bool) {
   spec others = (old self).decision().granted.filter(id => id != street)
-  claim @decision().budget == (old self).decision().budget
+  claim @draft?.years == @shown and @decision().budget == (old self).decision().budget
 
   // A new grant comes after the others, so it can't take their money.
   claim @decision().granted == if is_granted { others + [street] } else { others }
@@ -109,7 +120,6 @@ pub fn Session.step(edit self) {
   claim @run.years[..old @shown] == (old @run.years)[..old @shown]
   claim @shown == min(old @shown + 1, 30)
   claim old @shown == 30 or (old self).was_adopted_in(@run)
-
   claim if old @draft is none { @draft is none }
 
   // After a new year, its budget stands, and its grants are over.
