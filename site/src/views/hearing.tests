@@ -69,6 +69,30 @@ test "a change to a year that was played can be taken back, with the later years
   expect tab.address() == "/?run=7-400000-250000-75000"
 }
 
+type WayForward = jump | drag | keys | play
+
+test "coming forward again stops at a changed year, with the later years intact" {
+  tab = open_tab("/?run=7-400000-250000-75000-900000")
+  tab.type("Year", "2")
+  tab.type("Yearly budget", "0")
+  tab.type("Year", "0")
+  match each(WayForward.all) {
+    :jump => tab.type("Year", "4")
+    :drag => for year in 1..=4 { tab.type("Year", "{year}") }
+    :keys => for _ in 1..=4 { tab.press("n") }
+    :play => {
+      tab.click("Run")
+      wait(1m)
+    }
+  }
+
+  expect tab.address() == "/?run=7-400000-250000-75000-900000"
+  expect tab.has_text(css(".hearing .warning"), "replaces the run from year 3 on")
+  expect tab.value("Year") == "2" and tab.is_visible("Run")
+  tab.click("Adopt the plan for year 3")
+  expect tab.address() == "/?run=7-400000-250000-0"
+}
+
 test "the money bar is split between the jobs and what's left" {
   tab = open_tab("/")
   bar = ".town-worst_first .money"
