@@ -19,6 +19,10 @@ pub type Session {
   claim every method { @run.seed == old @run.seed and @run.start == old @run.start }
   // Only running a year changes the run.
   claim every method except [step, go_to] { @run == old @run and @shown == old @shown }
+  // Played years are only ever lost from the hearing that warns of it.
+  claim every method {
+    (old self).would_replace_years() or (old @run.years).is_prefix_of(@run.years)
+  }
 
 // A session opens at the latest year of its run.
 pub fn Session.new(run: Run, first_budget: Budget) -> Session {

@@ -66,6 +66,32 @@ test "the plan that's proposed is the plan that's run" (years: u8, budget: Budge
 type Few = Int where 0 <= it <= 5
 type Move = step | go_to(Few) | set_budget(Few) | toggle_grant(Few) | discard_changes
 
+fn make(edit session: Session, move: Move) {
+  match move {
+    :step => session.step()
+    :go_to(years) => session.go_to(years)
+    :set_budget(tens) => session.set_budget(tens * 10_000)
+    :toggle_grant(id) => session.set_granted(id, not session.decision().granted.has(id))
+    :discard_changes => session.discard_changes()
+  }
+}
+
+test "once she has left a hearing, no moving about loses a played year" (
+  moves: List<Move>,
+  looks: List<Move>,
+) {
+  var session = session_at(5)
+  for move in moves { make(edit session, move) }
+
+  if session.shown == 0 { return }
+  played = session.run.years.map(year => year.decision)
+  session.go_to(session.shown - 1)
+  for look in looks.filter(it => it is :step | :go_to(_)) {
+    make(edit session, look)
+    expect session.run.years.map(year => year.decision).starts_with(played)
+  }
+}
+
 // All that a session has to remember: the years' decisions, her place, and one unrun change.
 data Notes { played: List<Decision> = [], shown: Int = 0, change: (Int, Decision)? = none }
 
