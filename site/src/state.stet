@@ -45,6 +45,12 @@ pub fn go_to(years: Int) {
   @session.go_to(years)
 }
 
+pub fn adopt() {
+  pause()
+  @session.confirm()
+  @session.step()
+}
+
 pub fn set_budget(budget: Budget) {
   pause()
   @session.set_budget(budget)
@@ -68,7 +74,7 @@ task play {
   run while @is_playing
 
   @session.step()
-  while not @session.is_at_end() {
+  while @session.can_step() {
     await sleep(if @is_fast { 400ms } else { 1400ms })
     @session.step()
   }

@@ -7,26 +7,33 @@ import ./town { Town }
 // A decision that hasn't been run yet, for the year after the first `years`.
 data Draft { years: Size, decision: Decision }
 
-// `shown` is how many years have passed in the towns on the screen.
+// `shown` is how many years have passed in the towns on the screen. `is_confirmed` says that she
+// has changed or confirmed the coming year's decision since she came to its hearing.
 pub type Session {
   pub readonly run: Run,
   pub readonly shown: Size,
   first_budget: Budget,
   draft: Draft? = none,
+  is_confirmed: Bool = false,
 }
   claim @shown <= @run.years.size
   // Nothing that the director does changes the winters, or how the towns started.
   claim every method { @run.seed == old @run.seed and @run.start == old @run.start }
   // Only running a year changes the run.
   claim every method except [step, go_to] { @run == old @run and @shown == old @shown }
-  // Played years are only ever lost from the hearing that warns of it.
+  // Played years are only ever lost from the hearing that warns of it, after she has acted there.
   claim every method {
-    (old self).would_replace_years() or (old @run.years).is_prefix_of(@run.years)
+    ((old self).would_replace_years() and old @is_confirmed)
+      or (old @run.years).is_prefix_of(@run.years)
+  }
+  // Moving about confirms nothing, and what she confirmed doesn't follow her to another hearing.
+  claim every method except [set_budget, set_granted, confirm] {
+    not @is_confirmed or (old @is_confirmed and @shown == old @shown and @run == old @run)
   }
 
 // A session opens at the latest year of its run.
 pub fn Session.new(run: Run, first_budget: Budget) -> Session {
-  claim result.run == run and result.shown == run.years.size
+  claim result.run == run and result.shown == run.years.size and not result.is_confirmed
   claim result.decision()
     == Decision { budget: run.years.last()?.decision.budget else first_budget }
 
@@ -84,16 +91,38 @@ pub fn Session.would_replace_years(self) -> Bool {
   @run.years.get(@shown) is some(played) and played.decision != @decision()
 }
 
+// She has come back to a played year that she changed earlier. The years stop here until she
+// confirms the change or takes it back, so that only looking ahead can't replace them.
+pub fn Session.is_held(self) -> Bool {
+  claim result == (@would_replace_years() and not @is_confirmed)
+
+  not @is_confirmed and @would_replace_years()
+}
+
+pub fn Session.can_step(self) -> Bool {
+  claim result == (@shown < 30 and not @is_held())
+
+  not @is_at_end() and not @is_held()
+}
+
+pub fn Session.confirm(edit self) {
+  claim not @is_held() and @decision() == (old self).decision()
+
+  @is_confirmed = true
+}
+
 pub fn Session.set_budget(edit self, budget: Budget) {
-  claim @draft?.years == @shown
+  claim @draft?.years == @shown and not @is_held()
   claim @decision().budget == budget and @decision().granted == (old self).decision().granted
 
   @draft = Draft { years: @shown, decision: Decision { ..@decision(), budget } }
+  @is_confirmed = true
 }
 
 pub fn Session.set_granted(edit self, street: StreetId, is_granted: Bool) {
   spec others = (old self).decision().granted.filter(id => id != street)
-  claim @draft?.years == @shown and @decision().budget == (old self).decision().budget
+  claim @draft?.years == @shown and not @is_held()
+  claim @decision().budget == (old self).decision().budget
 
   // A new grant comes after the others, so it can't take their money.
   claim @decision().granted == if is_granted { others + [street] } else { others }
@@ -102,6 +131,7 @@ pub fn Session.set_granted(edit self, street: StreetId, is_granted: Bool) {
   decision.granted.retain(id => id != street)
   if is_granted { decision.granted.push(street) }
   @draft = Draft { years: @shown, decision }
+  @is_confirmed = true
 }
 
 pub fn Session.discard_changes(edit self) {
@@ -119,19 +149,19 @@ spec fn Session.was_adopted_in(self, run: Run) -> Bool {
 }
 
 pub fn Session.step(edit self) {
-  // Years that were played are only ever lost by deciding one of them differently.
-  claim (old self).would_replace_years() or @run.years[..(old @run.years).size] == old @run.years
   claim @run.years[..old @shown] == (old @run.years)[..old @shown]
-  claim @shown == min(old @shown + 1, 30)
-  claim old @shown == 30 or (old self).was_adopted_in(@run)
-  claim if old @draft is none { @draft is none }
+  claim if (old self).can_step() {
+    @shown == old @shown + 1 and (old self).was_adopted_in(@run)
+  } else {
+    identical(self, old self)
+  }
 
   // After a new year, its budget stands, and its grants are over.
   claim if @run != old @run {
     @shown == @run.years.size and @decision() == Decision { budget: (old self).decision().budget }
   }
 
-  if @is_at_end() { return }
+  if not @can_step() { return }
   spec before = self
   decision = @decision()
   if @would_replace_years() { @run.rewind_to(@shown) }
@@ -142,30 +172,32 @@ pub fn Session.step(edit self) {
 
   proof runs_as_proposed(before, @run)
   @shown += 1
+  @is_confirmed = false
 }
 
-// Going forward runs any years on the way that haven't been played.
+// Going forward runs any years on the way that haven't been played, and stops at one that's held.
 pub fn Session.go_to(edit self, years: Int) {
-  claim @shown == min(max(years, 0), 30)
+  claim @shown == min(max(years, 0), 30) or (old @shown <= @shown < years and @is_held())
 
   // Looking back changes nothing, and going forward leaves the years behind her as they were.
   claim years > old @shown or @run == old @run
   claim @run.years[..old @shown] == (old @run.years)[..old @shown]
-  claim if old @shown < min(years, 30) { (old self).was_adopted_in(@run) }
-
-  // With no change waiting to be run, no played year is lost.
-  claim if old @draft is none { (old @run.years).is_prefix_of(@run.years) }
+  claim if old @shown < years and (old self).can_step() { (old self).was_adopted_in(@run) }
 
   target = years.clamp(0, last_year)
-  while @shown < target {
+  if target < @shown {
+    @shown = Size(target)
+    @is_confirmed = false
+    return
+  }
+
+  while @shown < target and @can_step() {
     invariant old @shown <= @shown and (@shown > old @shown or identical(self, old self))
     invariant @shown == old @shown or (old self).was_adopted_in(@run)
-    invariant if old @draft is none { @draft is none and (old @run.years).is_prefix_of(@run.years) }
+    invariant @shown == old @shown or not @is_confirmed
 
     @step()
   }
-
-  @shown = Size(target)
 }
 
 proof fn runs_as_proposed(session: Session, run: Run) {

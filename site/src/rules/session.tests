@@ -64,7 +64,7 @@ test "the plan that's proposed is the plan that's run" (years: u8, budget: Budge
 
 // There are few choices, so that a year is often decided again, or decided as it was before.
 type Few = Int where 0 <= it <= 5
-type Move = step | go_to(Few) | set_budget(Few) | toggle_grant(Few) | discard_changes
+type Move = step | go_to(Few) | set_budget(Few) | toggle_grant(Few) | confirm | discard_changes
 
 fn make(edit session: Session, move: Move) {
   match move {
@@ -72,6 +72,7 @@ fn make(edit session: Session, move: Move) {
     :go_to(years) => session.go_to(years)
     :set_budget(tens) => session.set_budget(tens * 10_000)
     :toggle_grant(id) => session.set_granted(id, not session.decision().granted.has(id))
+    :confirm => session.confirm()
     :discard_changes => session.discard_changes()
   }
 }
@@ -92,8 +93,14 @@ test "once she has left a hearing, no moving about loses a played year" (
   }
 }
 
-// All that a session has to remember: the years' decisions, her place, and one unrun change.
-data Notes { played: List<Decision> = [], shown: Int = 0, change: (Int, Decision)? = none }
+// All that a session has to remember: the years' decisions, her place, one unrun change, and
+// whether she has acted at this hearing.
+data Notes {
+  played: List<Decision> = [],
+  shown: Int = 0,
+  change: (Int, Decision)? = none,
+  has_acted: Bool = false,
+}
 
 fn Notes.coming(self) -> Decision {
   if @change is some((year, decision)) and year == @shown { return decision }
@@ -105,11 +112,13 @@ fn Notes.run_a_year(edit self) {
   if @shown == 30 { return }
   decision = @coming()
   if @played.get(@shown) != decision {
+    if @shown < @played.size and not @has_acted { return }
     @played = @played[..@shown] + [decision]
     @change = none
   }
 
   @shown += 1
+  @has_acted = false
 }
 
 test "after any moves, a session agrees with plain notes, and its link reads back" (
@@ -124,12 +133,13 @@ test "after any moves, a session agrees with plain notes, and its link reads bac
       }
       :go_to(years) => {
         session.go_to(years)
-        while notes.shown < years { notes.run_a_year() }
-        notes.shown = years
+        for _ in notes.shown..years { notes.run_a_year() }
+        if years < notes.shown { notes = Notes { ..notes, shown: years, has_acted: false } }
       }
       :set_budget(tens) => {
         session.set_budget(tens * 10_000)
         notes.change = (notes.shown, Decision { ..notes.coming(), budget: tens * 10_000 })
+        notes.has_acted = true
       }
       :toggle_grant(choice) => {
         requests = requests_after(session.run, session.shown)
@@ -142,6 +152,11 @@ test "after any moves, a session agrees with plain notes, and its link reads bac
         }
 
         notes.change = (notes.shown, decision)
+        notes.has_acted = true
+      }
+      :confirm => {
+        session.confirm()
+        notes.has_acted = true
       }
       :discard_changes => {
         session.discard_changes()

@@ -10,13 +10,13 @@ pub view Controls() {
 
   <div class="controls">
     <div class="buttons">
-      <button class="play" on.click={state.toggle_playing()}>
+      <button class="play" disabled={state.session.is_held()} on.click={state.toggle_playing()}>
         <Icon name={if state.is_playing { icons.pause } else { icons.play }}/>
         {play_label()}
       </button>
       <button
         aria-label="Next year"
-        disabled={state.session.is_at_end()}
+        disabled={not state.session.can_step()}
         on.click={state.go_to(@shown + 1)}
       >
         <Icon name={icons.step_forward}/>
@@ -31,7 +31,12 @@ pub view Controls() {
     <div class="years">
       <Timeline/>
       <p class="news" aria-live={if state.is_playing { "off" } else { "polite" }}>
-        if state.session.latest_year() is some(year) {
+        if state.session.is_held() {
+          <strong>
+            "You changed year {@shown + 1} earlier. To go on, adopt its plan at the hearing, "
+            "or keep the year as it was played."
+          </strong>
+        } else if state.session.latest_year() is some(year) {
           {words.news(year.given().conditions)}
         } else {
           "The towns start out alike. Run the years, pause to step in, "

@@ -25,9 +25,7 @@ pub view Hearing() {
         </p>
         <button on.click={state.discard_changes()}>"Keep the year as it was played"</button>
       }
-      <button class="primary" on.click={state.go_to(@year)}>
-        "Adopt the plan for year {@year}"
-      </button>
+      <button class="primary" on.click={state.adopt()}>"Adopt the plan for year {@year}"</button>
     </footer>
   </aside>
 }

@@ -88,9 +88,23 @@ test "coming forward again stops at a changed year, with the later years intact"
 
   expect tab.address() == "/?run=7-400000-250000-75000-900000"
   expect tab.has_text(css(".hearing .warning"), "replaces the run from year 3 on")
-  expect tab.value("Year") == "2" and tab.is_visible("Run")
+  expect tab.value("Year") == "2" and tab.is_disabled("Run") and tab.is_disabled("Next year")
+  expect tab.has_text(css(".news"), "You changed year 3 earlier.")
   tab.click("Adopt the plan for year 3")
   expect tab.address() == "/?run=7-400000-250000-0"
+}
+
+test "a held year that's kept as it was played lets the years go on" {
+  tab = open_tab("/?run=7-400000-250000-75000")
+  tab.type("Year", "1")
+  tab.type("Yearly budget", "0")
+  for key in ["b", "n"] { tab.press(key) }
+
+  tab.click("Keep the year as it was played")
+  tab.click("Run")
+  wait(2s)
+  expect tab.texts(css(".clock")) == ["Year 3 of 30"]
+  expect tab.address() == "/?run=7-400000-250000-75000"
 }
 
 test "the money bar is split between the jobs and what's left" {
