@@ -107,6 +107,17 @@ test "a held year that's kept as it was played lets the years go on" {
   expect tab.address() == "/?run=7-400000-250000-75000"
 }
 
+test "trying a change in one year doesn't lose the cut and the grant that wait in another" {
+  tab = open_tab("/?run=7-400000")
+  tab.type("Yearly budget", "325000")
+  tab.click("Grant 300 Orchard St")
+  tab.type("Year", "0")
+  tab.type("Yearly budget", "900000")
+  tab.click("Keep the year as it was played")
+  tab.type("Year", "2")
+  expect tab.address() == "/?run=7-400000-325000.2"
+}
+
 test "the money bar is split between the jobs and what's left" {
   tab = open_tab("/")
   bar = ".town-worst_first .money"
