@@ -30,6 +30,16 @@ pub type Session {
   claim every method except [set_budget, set_granted, confirm] {
     not @is_confirmed or (old @is_confirmed and @shown == old @shown and @run == old @run)
   }
+  // Until the run changes, nothing that she does at one hearing touches her change at another.
+  claim every method {
+    @run != old @run or every years: Int {
+      years == old @shown or @change_after(years) == (old self).change_after(years)
+    }
+  }
+
+spec fn Session.change_after(self, years: Int) -> Decision? {
+  if @draft?.years == years { @draft?.decision } else { none }
+}
 
 // A session opens at the latest year of its run.
 pub fn Session.new(run: Run, first_budget: Budget) -> Session {
