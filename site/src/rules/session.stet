@@ -4,16 +4,14 @@ import ./plan { Plan, Policy, only_one_plan_is_right }
 import ./run { Budget, Decision, Run, Year, last_year }
 import ./town { Town }
 
-// A decision that hasn't been run yet, for the year after the first `years`.
-data Draft { years: Size, decision: Decision }
-
-// `shown` is how many years have passed in the towns on the screen. `is_confirmed` says that she
-// has changed or confirmed the coming year's decision since she came to its hearing.
+// `shown` is how many years have passed in the towns on the screen. `drafts` has the decisions that
+// haven't been run yet, each under the number of years before it. `is_confirmed` says that she has
+// changed or confirmed the coming year's decision since she came to its hearing.
 pub type Session {
   pub readonly run: Run,
   pub readonly shown: Size,
   first_budget: Budget,
-  draft: Draft? = none,
+  drafts: Map<Int, Decision> = Map(),
   is_confirmed: Bool = false,
 }
   claim @shown <= @run.years.size
@@ -33,12 +31,22 @@ pub type Session {
   // Until the run changes, nothing that she does at one hearing touches her change at another.
   claim every method {
     @run != old @run or every years: Int {
-      years == old @shown or @change_after(years) == (old self).change_after(years)
+      years == old @shown or @drafts.get(years) == (old @drafts).get(years)
     }
   }
+  // Wherever she goes, each change still waits or has been run, unless she replaces played years.
+  claim every method except [set_budget, set_granted, discard_changes] {
+    ((old self).would_replace_years() and @run != old @run) or @still_has(old @drafts)
+  }
+  // She never passes a change without running it.
+  claim every years, decision in @drafts {
+    0 <= years <= @run.years.size and (years >= @shown or @run.years[years].decision == decision)
+  }
 
-spec fn Session.change_after(self, years: Int) -> Decision? {
-  if @draft?.years == years { @draft?.decision } else { none }
+spec fn Session.still_has(self, changes: Map<Int, Decision>) -> Bool {
+  every years, decision in changes {
+    @drafts.get(years) == decision or @run.years.get(years)?.decision == decision
+  }
 }
 
 // A session opens at the latest year of its run.
@@ -71,15 +79,15 @@ pub fn Session.standing_budget(self) -> Budget {
 pub fn Session.decision(self) -> Decision {
   // A change only counts in the year that it was made for. Any other year stays as it was played,
   // and a new one has the latest budget and no grants.
-  spec is_changed = @draft?.years == @shown
-  claim if is_changed { result == @draft?.decision }
+  spec is_changed = @drafts.has(@shown)
+  claim if is_changed { result == @drafts.get(@shown) }
   claim if not is_changed and @shown < @run.years.size { result == @run.years[@shown].decision }
   claim if not is_changed and @shown == @run.years.size {
     result.granted.is_empty()
       and result.budget == (@run.years.last()?.decision.budget else @first_budget)
   }
 
-  if @draft is some(draft) and draft.years == @shown { return draft.decision }
+  if @drafts.get(@shown) is some(draft) { return draft }
   @run.years.get(@shown)?.decision else Decision { budget: @standing_budget() }
 }
 
@@ -122,17 +130,16 @@ pub fn Session.confirm(edit self) {
 }
 
 pub fn Session.set_budget(edit self, budget: Budget) {
-  claim @draft?.years == @shown and not @is_held()
+  claim not @is_held()
   claim @decision().budget == budget and @decision().granted == (old self).decision().granted
 
-  @draft = Draft { years: @shown, decision: Decision { ..@decision(), budget } }
+  @drafts[@shown] = Decision { ..@decision(), budget }
   @is_confirmed = true
 }
 
 pub fn Session.set_granted(edit self, street: StreetId, is_granted: Bool) {
   spec others = (old self).decision().granted.filter(id => id != street)
-  claim @draft?.years == @shown and not @is_held()
-  claim @decision().budget == (old self).decision().budget
+  claim not @is_held() and @decision().budget == (old self).decision().budget
 
   // A new grant comes after the others, so it can't take their money.
   claim @decision().granted == if is_granted { others + [street] } else { others }
@@ -140,14 +147,14 @@ pub fn Session.set_granted(edit self, street: StreetId, is_granted: Bool) {
   var decision = @decision()
   decision.granted.retain(id => id != street)
   if is_granted { decision.granted.push(street) }
-  @draft = Draft { years: @shown, decision }
+  @drafts[@shown] = decision
   @is_confirmed = true
 }
 
 pub fn Session.discard_changes(edit self) {
   claim not @would_replace_years()
 
-  @draft = none
+  _ = @drafts.swap_remove(@shown)
 }
 
 // The run has the coming year as the hearing shows it: the same decision, and the very same plans.
@@ -177,7 +184,9 @@ pub fn Session.step(edit self) {
   if @would_replace_years() { @run.rewind_to(@shown) }
   if @shown == @run.years.size {
     @run.advance(decision)
-    @draft = none
+
+    // Any change to a later year was made for a town that's no longer there.
+    @drafts.clear()
   }
 
   proof runs_as_proposed(before, @run)

@@ -39,6 +39,15 @@ test "deciding an old year differently replaces the years after it, once it's ru
   expect budgets(session) == [20_000, 20_000, 0]
 }
 
+test "replacing a year drops the changes to later years, which were for another town" {
+  var session = session_at(3)
+  session.set_budget(7000)
+  session.go_to(1)
+  session.set_budget(0)
+  session.go_to(4)
+  expect budgets(session) == [20_000, 0, 0, 0]
+}
+
 test "a change that's taken back replaces nothing" {
   var session = session_at(5)
   session.go_to(2)
@@ -93,17 +102,17 @@ test "once she has left a hearing, no moving about loses a played year" (
   }
 }
 
-// All that a session has to remember: the years' decisions, her place, one unrun change, and
+// All that a session has to remember: the years' decisions, her place, her unrun changes, and
 // whether she has acted at this hearing.
 data Notes {
   played: List<Decision> = [],
   shown: Int = 0,
-  change: (Int, Decision)? = none,
+  changes: Map<Int, Decision> = Map(),
   has_acted: Bool = false,
 }
 
 fn Notes.coming(self) -> Decision {
-  if @change is some((year, decision)) and year == @shown { return decision }
+  if @changes.get(@shown) is some(decision) { return decision }
   if @shown < @played.size { return @played[@shown] }
   Decision { budget: @played.last()?.budget else 20_000 }
 }
@@ -114,7 +123,7 @@ fn Notes.run_a_year(edit self) {
   if @played.get(@shown) != decision {
     if @shown < @played.size and not @has_acted { return }
     @played = @played[..@shown] + [decision]
-    @change = none
+    @changes.retain((years, _) => years < @shown)
   }
 
   @shown += 1
@@ -138,7 +147,7 @@ test "after any moves, a session agrees with plain notes, and its link reads bac
       }
       :set_budget(tens) => {
         session.set_budget(tens * 10_000)
-        notes.change = (notes.shown, Decision { ..notes.coming(), budget: tens * 10_000 })
+        notes.changes[notes.shown] = Decision { ..notes.coming(), budget: tens * 10_000 }
         notes.has_acted = true
       }
       :toggle_grant(choice) => {
@@ -151,7 +160,7 @@ test "after any moves, a session agrees with plain notes, and its link reads bac
           none => decision.granted.push(street)
         }
 
-        notes.change = (notes.shown, decision)
+        notes.changes[notes.shown] = decision
         notes.has_acted = true
       }
       :confirm => {
@@ -160,7 +169,7 @@ test "after any moves, a session agrees with plain notes, and its link reads bac
       }
       :discard_changes => {
         session.discard_changes()
-        notes.change = none
+        _ = notes.changes.swap_remove(notes.shown)
       }
     }
 
