@@ -1,4 +1,4 @@
-import test_tabs { css, open_tab }
+import test_tabs { BrowserTab, css, open_tab }
 
 with test_tabs
 
@@ -41,4 +41,21 @@ test "new winters are different winters" {
   expect tab.is_visible("Year 1 budget hearing")
   tab.type("Year", "10")
   expect tab.texts(css(".town dd")) != figures
+}
+
+// The newest toast is the first.
+fn undo(tab: BrowserTab, place: Int) {
+  tab.click(css(".toast:nth-child({place + 1}) button", text: "Undo"))
+}
+
+test "after a double click on Start over, pressing both Undos doesn't lose the run for good" {
+  tab = open_tab("/?run=41-100000-250000")
+  tab.click("Start over")
+  tab.click("Start over")
+  undo(tab, 1)
+  expect tab.address() == "/?run=41-100000-250000"
+  undo(tab, tab.count(css(".toast")) - 1)
+  expect tab.address() == "/?run=41" and tab.count(css(".toast")) > 0
+  undo(tab, 0)
+  expect tab.address() == "/?run=41-100000-250000"
 }
