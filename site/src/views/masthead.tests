@@ -59,3 +59,29 @@ test "after a double click on Start over, pressing both Undos doesn't lose the r
   undo(tab, 0)
   expect tab.address() == "/?run=41-100000-250000"
 }
+
+type Press = next_year | start_over | new_winters | newest_undo | oldest_undo
+
+fn press(tab: BrowserTab, button: Press) {
+  match button {
+    :next_year => tab.click("Next year")
+    :start_over => tab.click("Start over")
+    :new_winters => tab.click("New winters")
+    :newest_undo => undo(tab, 0)
+    :oldest_undo => undo(tab, tab.count(css(".toast")) - 1)
+  }
+}
+
+test "whichever press takes played years away, the newest Undo brings them back" {
+  set_time_limit(120s)
+  tab = open_tab("/?run=41-100000")
+  press(tab, each(Press.start_over, :new_winters))
+  press(tab, each(Press.all))
+  before = tab.address()
+  if tab.count(css(".toast")) == 0 { return }
+  press(tab, each(Press.all))
+  if tab.address().starts_with(before) { return }
+  expect tab.count(css(".toast")) > 0
+  undo(tab, 0)
+  expect tab.address() == before
+}
