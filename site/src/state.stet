@@ -82,17 +82,23 @@ task play {
   pause()
 }
 
-// The old run can be had back for as long as the toast shows.
+// The old run can be had back for as long as the toast shows. An Undo replaces a run too, so it
+// gets a toast of its own.
 pub action start_over(seed: Seed, notice: Text) {
   overlap if running
 
-  pause()
-  earlier = copy @session
-  @session = Session(Run(seed, atlas.starting_town), atlas.usual_budget)
-  if await toasts.show_with_button(notice, "Undo") {
-    pause()
-    @session = earlier
+  var replaced = switch_to(Session(Run(seed, atlas.starting_town), atlas.usual_budget))
+  var news = notice
+  while await toasts.show_with_button(news, "Undo") {
+    replaced = switch_to(replaced)
+    news = "Went back to the run before."
   }
+}
+
+// Returns the session that it replaced.
+fn switch_to(take next: Session) -> Session {
+  pause()
+  replace(edit @session, next)
 }
 
 fn linked_run() -> Run? { link.read_run(try router.query("run"), atlas.starting_town) }

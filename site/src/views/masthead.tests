@@ -78,7 +78,6 @@ test "whichever press takes played years away, the newest Undo brings them back"
   press(tab, each(Press.start_over, :new_winters))
   press(tab, each(Press.all))
   before = tab.address()
-  if tab.count(css(".toast")) == 0 { return }
   press(tab, each(Press.all))
   if tab.address().starts_with(before) { return }
   expect tab.count(css(".toast")) > 0
