@@ -30,6 +30,12 @@ test "a request that's too dear says by how much, after the other grants" {
   expect outlook(0, 110_000, granted: [1]) == "short by 37000"
 }
 
+test "a shortfall counts an earlier grant that would take the new money first" {
+  // At $105,000 the repaving is paid ahead of it, so the rebuild needs $147,000.
+  expect outlook(0, 105_000, granted: [1]) == "short by 42000"
+  expect outlook(0, 40_000, granted: [1]) == "short by 107000"
+}
+
 test "a request can't get work that the last inspection doesn't call for" {
   town = Town { streets: [Street { ..side_street(900), pavement: Pavement { life: 10 } }] }
   expect prospect_of(0, town, Decision { budget: 500_000, granted: [0] }) == :nothing_suits

@@ -53,6 +53,18 @@ test "a cut after a grant leaves it unpaid, until the money is put back" {
   expect tab.texts(css(".proposal .work"))[0].contains("1 rebuild")
 }
 
+test "a grant's shortfall leaves out the later grants, which it would go ahead of" {
+  tab = open_tab("/")
+  tab.type("Yearly budget", "450000")
+  tab.click("Grant 300 Orchard St")
+  tab.click("Grant 300 School St")
+  tab.type("Yearly budget", "325000")
+  expect tab.texts(css(".prospect"))[0].starts_with("{orchard} Granted.")
+  tab.type("Yearly budget", "300000")
+  expect tab.texts(css(".prospect"))[0]
+    == "{orchard} The town is $2,400 short, so the grant won't be paid."
+}
+
 test "granting a request pauses the run" {
   tab = open_tab("/")
   tab.click("Run")
