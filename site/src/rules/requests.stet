@@ -52,8 +52,9 @@ pub type Prospect =
   | too_dear(job: Job, shortfall: Int)
 
 pub fn prospect_of(street: StreetId, town: Town, decision: Decision) -> Prospect {
-  spec accepted =
-    accepted_grants(town.streets, decision.granted + [street], decision.budget + town.savings)
+  spec asked = decision.granted + [street]
+  spec money = decision.budget + town.savings
+  spec accepted = accepted_grants(town.streets, asked, money)
 
   // The work that a resident is offered suits her street's last inspection too.
   claim match result {
@@ -65,6 +66,13 @@ pub fn prospect_of(street: StreetId, town: Town, decision: Decision) -> Prospect
   // A request is only called affordable if granting it gets it paid, and too dear if it doesn't.
   claim if result is :affordable(_, _) { accepted.has(street) }
   claim if result is :too_dear(_, _) { not accepted.has(street) }
+
+  // A raise of the shortfall gets it paid, and no smaller raise does.
+  claim if result is :too_dear(_, shortfall) {
+    every raise in 0..=shortfall {
+      accepted_grants(town.streets, asked, money + raise).has(street) == (raise == shortfall)
+    } and shortfall > 0
+  }
 
   job = job_for(street, town.streets[street]) else return :nothing_suits
   refused = town.propose(:upkeep, decision.budget, decision.granted.filter(id => id != street))
