@@ -2,9 +2,12 @@
 import random
 import ./job { Job, job_for }
 import ./layout { StreetId }
-import ./plan { Plan, accepted_grants, quote }
+import ./plan { Dollars, accepted_grants, quote, total_quote }
 import ./run { Decision, Run }
+import ./street { Street }
 import ./town { Town }
+
+part proofs/requests
 
 const most_requests = 3
 
@@ -69,9 +72,7 @@ pub fn prospect_of(street: StreetId, town: Town, decision: Decision) -> Prospect
 
   // A raise of the shortfall gets it paid, and no smaller raise does.
   claim if result is :too_dear(_, shortfall) {
-    every raise in 0..=shortfall {
-      accepted_grants(town.streets, asked, money + raise).has(street) == (raise == shortfall)
-    } and shortfall > 0
+    is_least_raise(shortfall, street, town.streets, asked, money)
   }
 
   job = job_for(street, town.streets[street]) else return :nothing_suits
@@ -80,13 +81,68 @@ pub fn prospect_of(street: StreetId, town: Town, decision: Decision) -> Prospect
 
   // Grants are paid in the order that they were made, and a repeat is ignored.
   granted = town.propose(:upkeep, decision.budget, decision.granted + [street])
-  if granted.funded_job(street) is none {
-    return :too_dear(job, cost_of_grants(granted) + job.cost() - granted.available)
-  }
+  if granted.funded_job(street) is none { return :too_dear(job, raise_for(job, town, decision)) }
 
   :affordable(job, refused.funded().filter(other => granted.funded_job(other.street) is none))
 }
 
-fn cost_of_grants(plan: Plan) -> Int {
-  plan.queue.sum(job => if plan.granted.has(job.street) { job.cost() } else { 0 })
+spec fn is_least_raise(
+  raise: Int,
+  street: StreetId,
+  streets: [Street],
+  asked: [StreetId],
+  money: Int,
+) -> Bool {
+  raise >= 0 and every more in 0..=raise {
+    accepted_grants(streets, asked, money + more).has(street) == (more == raise)
+  }
+}
+
+// Only earlier grants are paid ahead of a request. But more money may let in one of those that was
+// too dear, and then the raise has to cover that too.
+fn raise_for(job: Job, town: Town, decision: Decision) -> Dollars {
+  proved require job.is_sound(town.streets)
+  spec asked = decision.granted + [job.street]
+  spec money = decision.budget + town.savings
+  claim is_least_raise(result, job.street, town.streets, asked, money)
+
+  earlier = decision.granted[..decision.granted.find(job.street) else decision.granted.size]
+  var raise: Dollars = 0
+  loop {
+    invariant every less in 0..raise {
+      left_after(town.streets, earlier, money + less) < job.listed_cost()
+    }
+
+    left = money_left(town, decision.budget + raise, earlier)
+    if left >= job.cost() { break }
+    prove every more in raise..raise + job.listed_cost() - left {
+      left_after(town.streets, earlier, money + more) < job.listed_cost()
+    } by {
+      more_money_pays_no_less(town.streets, earlier, money + raise, money + more)
+    }
+
+    raise += job.cost() - left
+  }
+
+  prove every more in 0..=raise {
+    accepted_grants(town.streets, asked, money + more).has(job.street) == (more == raise)
+  } by {
+    paid_if_it_fits(town.streets, asked, earlier.size, money + more)
+  }
+
+  raise
+}
+
+// What the town has left once it has paid the grants that it can.
+fn money_left(town: Town, budget: Dollars, granted: [StreetId]) -> Int {
+  claim result == left_after(town.streets, granted, budget + town.savings)
+
+  plan = town.propose(:upkeep, budget, granted)
+  plan.available - plan.granted.sum(id => {
+    job_for(id, town.streets[id])?.cost() else panic("an accepted grant has a job")
+  })
+}
+
+spec fn left_after(streets: [Street], asked: [StreetId], money: Int) -> Int {
+  money - total_quote(streets, accepted_grants(streets, asked, money))
 }

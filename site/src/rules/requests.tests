@@ -60,19 +60,26 @@ test "a hearing has at most three requests, for different bad streets" (seed: Se
 
 type Few = Int where 0 <= it <= 3
 
-test "what a resident is told comes true" (thousands: u8, others: List<Few>, street: Few) {
-  refusal = Decision { budget: Int(thousands) * 1000, granted: others.filter(id => id != street) }
-  grant = Decision { ..refusal, granted: refusal.granted + [street] }
+// Her own request may be among those that have been granted already.
+test "what a resident is told comes true" (thousands: u8, granted: List<Few>, street: Few) {
+  decision = Decision { budget: Int(thousands) * 1000, granted: granted.map(id => Int(id)) }
+  refusal = Decision { ..decision, granted: decision.granted.filter(id => id != street) }
+  grant = Decision { ..decision, granted: decision.granted + [street] }
   (if_refused, if_granted) = (treated_after(refusal), treated_after(grant))
-  match prospect_of(street, hamlet, refusal) {
+  match prospect_of(street, hamlet, decision) {
     :nothing_suits => panic("some work suits each of these streets")
-    :planned(_) => expect if_refused.has(street)
+    :planned(_) => expect if_refused.has(street) and if_granted.has(street)
     :affordable(_, displaced) => {
       expect if_granted.has(street) and not if_refused.has(street)
       expect displaced.map(job => job.street).sorted()
         == if_refused.filter(id => not if_granted.has(id))
     }
-    :too_dear(_, shortfall) => expect shortfall > 0 and not if_granted.has(street)
+    :too_dear(_, shortfall) => {
+      expect shortfall > 0 and not if_granted.has(street)
+      enough = grant.budget + shortfall
+      expect treated_after(Decision { ..grant, budget: enough }).has(street)
+      expect not treated_after(Decision { ..grant, budget: enough - 1 }).has(street)
+    }
   }
 }
 
