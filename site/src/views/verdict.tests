@@ -46,6 +46,12 @@ test "the budget that the report names does get Worstead to that score, and one 
   }
 }
 
+test "the report doesn't say that no budget would have matched, when one on the slider does" {
+  tab = open_tab("/?run=10" + "-525000".repeat(30))
+  expect tab.texts(css(".verdict b"))[0] == "79"
+  expect tab.texts(css(".verdict li"))[0].starts_with("To match that score")
+}
+
 test "the report's bars are in proportion to their figures" {
   tab = open_tab("/")
   tab.type("Year", "30")
