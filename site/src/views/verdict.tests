@@ -1,4 +1,6 @@
 import test_tabs { css, open_tab }
+import ../map/atlas
+import ../rules/run { Decision, Run }
 
 with test_tabs
 
@@ -50,6 +52,32 @@ test "the report doesn't say that no budget would have matched, when one on the 
   tab = open_tab("/?run=10" + "-525000".repeat(30))
   expect tab.texts(css(".verdict b"))[0] == "79"
   expect tab.texts(css(".verdict li"))[0].starts_with("To match that score")
+}
+
+fn worstead_ends_on(seed: Int, budget: Int) -> Int {
+  var run = Run(seed, atlas.starting_town)
+  while not run.is_over() { run.advance(Decision { budget }) }
+
+  standing(run, :worst_first, 30).score
+}
+
+fn number(text: Text?) -> Int { text?.to_int() else panic("it's a number") }
+
+test "the report names the first budget on the slider that matches, whatever the run" {
+  set_time_limit(120s)
+  (seed, budget) = (each(7..=10), each(100_000, 400_000, 525_000))
+  tab = open_tab("/?run={seed}")
+  slider = ["max", "step"].map(name => number(tab.attribute("Yearly budget", name)))
+  tab.type("Yearly budget", "{budget}")
+  tab.type("Year", "30")
+  score = number(tab.texts(css(".verdict b")).first())
+  on_offer = List.filled_by(slider[0] / slider[1] + 1, notch => notch * slider[1])
+  expected = match on_offer.first_where(it => worstead_ends_on(seed, it) >= score) {
+    some(least) => "would have needed about ${least.with_commas()} a year"
+    none => "couldn't have matched"
+  }
+
+  expect tab.texts(css(".verdict li"))[0].contains(expected)
 }
 
 test "the report's bars are in proportion to their figures" {
