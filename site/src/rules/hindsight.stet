@@ -1,10 +1,8 @@
 // What can be said of a run once it's over, including what might have been.
 import ./figures { average_score }
 import ./layout { StreetId }
-import ./run { Decision, Run, most_budget }
+import ./run { Decision, Run, budget_step, most_budget }
 import ./town { Given, TownYear }
-
-const budget_step = 50_000
 
 // Grants that the money didn't cover aren't counted.
 pub fn count_grants(run: Run) -> Int { run.years.sum(year => year.upkeep.plan.granted.size) }
@@ -17,7 +15,8 @@ pub fn without_grants(run: Run) -> Run {
   other
 }
 
-// The least steady budget at which worst first would have ended with this average score.
+// The least steady budget on offer at which worst first would have ended with this average score.
+// A larger budget sometimes ends lower, so none of them can be skipped.
 pub fn budget_to_match(run: Run, score: Int) -> Int? {
   for budget in 0..=most_budget by budget_step {
     var town = copy run.start

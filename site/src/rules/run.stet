@@ -7,6 +7,9 @@ import ./town { Given, Town, TownYear }
 pub const last_year = 30
 pub const most_budget = 1_200_000
 
+// The budgets that a hearing offers are this far apart.
+pub const budget_step = 25_000
+
 pub type Budget = Int where 0 <= it <= most_budget
 
 // What the director settles at a hearing.

@@ -1,7 +1,7 @@
 // The budget hearing for the coming year, where the director sets the funding and sees what it
 // buys.
 import ../rules/plan { Policy }
-import ../rules/run { most_budget }
+import ../rules/run { budget_step, most_budget }
 import ../state
 import ../words
 import ./petitions { Petitions }
@@ -42,7 +42,7 @@ view Funding() {
       type="range"
       min="0"
       max={most_budget}
-      step="25000"
+      step={budget_step}
       aria-valuetext={words.dollars(@budget)}
       value={@budget}
       on.pointerdown={state.pause()}

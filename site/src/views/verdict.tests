@@ -11,7 +11,7 @@ test "the final report compares the towns" {
     == ["After thirty years, and $12,000,000 each", "Sealbury ends 36 points ahead"]
   expect tab.texts(css(".verdict b")) == ["67", "31", "5,487", "18,876", "$3.2M", "$11.7M"]
   expect tab.texts(css(".verdict li")) == [
-    "To match that score, Worstead would have needed about $950,000 a year. You averaged $400,000.",
+    "To match that score, Worstead would have needed about $875,000 a year. You averaged $400,000.",
     "No request jumped the line.",
     "Somebody always waits. In Sealbury, 300 Depot Ave was poor or failed for 30 of the 30 years.",
   ]
@@ -39,7 +39,7 @@ test "with no money at all, the towns end level" {
 
 test "the budget that the report names does get Worstead to that score, and one below it doesn't" {
   tab = open_tab("/")
-  for (budget, is_enough) in [("950000", true), ("900000", false)] {
+  for (budget, is_enough) in [("875000", true), ("850000", false)] {
     tab.type("Year", "0")
     tab.type("Yearly budget", budget)
     tab.type("Year", "30")
