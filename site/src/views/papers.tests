@@ -67,3 +67,12 @@ test "the books add up to the dollar, through a cut" {
       + "Worstead has spent ${spent.1.with_commas()} and saved ${savings.1.with_commas()}.",
   ]
 }
+
+test "after the last year, a street can be opened with only the keyboard" {
+  tab = open_tab("/")
+  tab.type("Year", "30")
+  tab.press_in("Who's next", "enter")
+  expect tab.is_visible("Open 300 Orchard St")
+  tab.press_in("Open 300 Orchard St", "enter")
+  expect tab.texts(css("dialog h2")) == ["300 Orchard St"]
+}
