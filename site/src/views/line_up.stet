@@ -8,6 +8,7 @@ import ../rules/plan { Plan, Policy }
 import ../rules/town { Town }
 import ../state
 import ../words
+import ./street_file { StreetLink }
 
 // A street that no treatment suits has no place in line, and none of a job's figures.
 data Row {
@@ -56,13 +57,7 @@ pub view LineUp() {
     }
     view cell(row, field) {
       match field {
-        "name" => <button
-          class="link"
-          aria-label="Open {row.name}"
-          on.click={state.show_street(row.id)}
-        >
-          {row.name}
-        </button>
+        "name" => <StreetLink id={row.id}/>
         "score" => "{words.finding(@town.streets[row.id].inspection)}"
         "cost" => "{row.cost.map(words.dollars) else ""}"
         "years" => "{row.years?.to_fixed(1) else ""}"

@@ -3,6 +3,7 @@ import widgets/tabs
 import ../state
 import ./books { Books }
 import ./explainer { Explainer }
+import ./final_scores { FinalScores }
 import ./line_up { LineUp }
 
 table Paper | label: Str {
@@ -27,9 +28,7 @@ pub view Papers() {
     <tabs.Panel id="papers" class="stack">
       match @paper {
         :why => <Explainer/>
-        :line_up if state.session.is_at_end() => <p>
-          "The thirty years are over. Go back on the timeline to see a year's list."
-        </p>
+        :line_up if state.session.is_at_end() => <FinalScores/>
         :line_up => <LineUp/>
         :books => <Books/>
       }

@@ -77,6 +77,19 @@ test "after the last year, a street can be opened with only the keyboard" {
   expect tab.texts(css("dialog h2")) == ["300 Orchard St"]
 }
 
+test "after the last year, the list has each street's true score in both towns" {
+  tab = open_tab("/")
+  tab.type("Year", "30")
+  tab.click("Who's next")
+  run = usual_run(30)
+  expected = List.filled_by(25, id => id).flat_map(id => {
+    scores = Policy.all.map(policy => run.town(policy, 30).streets[id].pavement.score())
+    [blocks[id].name, "{scores[0]}", "{scores[1]}"]
+  })
+
+  expect tab.texts(css(".papers tbody td")) == expected
+}
+
 test "in any year, every street that a mouse can open has a button in the list" {
   set_time_limit(120s)
   tab = open_tab("/")

@@ -11,6 +11,13 @@ import ../words
 import ./chart { Chart, points_of, x_of, y_of }
 import ./close_up { CloseUp }
 
+// A street's name in a table, which is how the keyboard opens its file.
+pub view StreetLink(id: StreetId) {
+  live name = blocks[id].name
+
+  <button class="link" aria-label="Open {@name}" on.click={state.show_street(id)}>{@name}</button>
+}
+
 pub view StreetFile(id: StreetId) {
   layout = blocks[id].layout
 
