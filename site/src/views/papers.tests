@@ -1,4 +1,4 @@
-import test_tabs { css, open_tab }
+import test_tabs { css, open_tab, wait }
 import ../map/atlas { blocks }
 import ../rules/plan { Policy }
 import ../reference { usual_run }
@@ -104,4 +104,13 @@ test "in any year, every street that a mouse can open has a button in the list" 
 
   expect names.size == tab.count(css(".town-upkeep .street"))
   expect names.sorted() == blocks.map(block => block.name).sorted()
+}
+
+test "searching the list for a grade finds the streets that were inspected at it" {
+  tab = open_tab("/")
+  tab.click("Who's next")
+  tab.type("Search", "failed")
+  wait(1s)
+  expect tab.texts(css(".papers tbody .link"))
+    == ["300 Orchard St", "100 Ridge Rd", "300 Depot Ave"]
 }
