@@ -114,3 +114,14 @@ test "searching the list for a grade finds the streets that were inspected at it
   expect tab.texts(css(".papers tbody .link"))
     == ["300 Orchard St", "100 Ridge Rd", "300 Depot Ave"]
 }
+
+test "whatever a cell of the list shows, searching for it finds that street" {
+  set_time_limit(120s)
+  tab = open_tab("/")
+  tab.type("Year", each("0", "9"))
+  tab.click("Who's next")
+  row = tab.texts(css(".papers tbody tr:first-child td"))
+  tab.type("Search", row[each(0..8)])
+  wait(1s)
+  expect tab.texts(css(".papers tbody .link")).first() == row[1]
+}
