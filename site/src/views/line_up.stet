@@ -10,15 +10,19 @@ import ../state
 import ../words
 import ./street_file { StreetLink }
 
-// A street that no treatment suits has no place in line, and none of a job's figures.
+// A street that no treatment suits has no place in line, and none of a job's figures. A column
+// sorts by its number, and the search also needs the text that it's shown as.
 data Row {
   id: StreetId,
   name: Text,
   score: Score,
+  score_text: Text,
   place: Int? = none,
   treatment: Text = "",
   cost: Int? = none,
+  cost_text: Text = "",
   years: F64? = none,
+  years_text: Text = "",
   value: Int? = none,
   status: Text = "Nothing suits",
 }
@@ -31,10 +35,10 @@ pub view LineUp() {
   live columns = [
     column("place", "Place", numeric: true),
     column("name", "Street"),
-    column("score", "Last inspection"),
+    column("score", "Last inspection", also_shows: ["score_text"]),
     column("treatment", "Treatment"),
-    column("cost", "Cost", numeric: true),
-    column("years", "Years added", numeric: true),
+    column("cost", "Cost", numeric: true, also_shows: ["cost_text"]),
+    column("years", "Years added", numeric: true, also_shows: ["years_text"]),
     column("value", "Days per dollar", numeric: true),
     column("status", "Status"),
   ]
@@ -58,9 +62,9 @@ pub view LineUp() {
     view cell(row, field) {
       match field {
         "name" => <StreetLink id={row.id}/>
-        "score" => "{words.finding(@town.streets[row.id].inspection)}"
-        "cost" => "{row.cost.map(words.dollars) else ""}"
-        "years" => "{row.years?.to_fixed(1) else ""}"
+        "score" => "{row.score_text}"
+        "cost" => "{row.cost_text}"
+        "years" => "{row.years_text}"
         "status" => <span class="badge" class.success={row.status is "Funded" | "Granted"}>
           {row.status}
         </span>
@@ -71,25 +75,34 @@ pub view LineUp() {
 }
 
 fn rows_of(town: Town, plan: Plan) -> List<Row> {
-  var rows = List.filled_by(plan.queue.size, at => row_in_line(plan, at))
-  for id, street in town.streets {
-    if plan.queue.any(job => job.street == id) { continue }
-    rows.push(Row { id, name: blocks[id].name, score: street.inspection.found.score() })
+  var rows = List.filled_by(plan.queue.size, at => row_in_line(town, plan, at))
+  for id in 0..town.streets.size {
+    if not plan.queue.any(job => job.street == id) { rows.push(street_row(town, id)) }
   }
 
   rows
 }
 
-fn row_in_line(plan: Plan, at: Int) -> Row {
+fn street_row(town: Town, id: StreetId) -> Row {
+  inspection = town.streets[id].inspection
+  Row {
+    id,
+    name: blocks[id].name,
+    score: inspection.found.score(),
+    score_text: words.finding(inspection),
+  }
+}
+
+fn row_in_line(town: Town, plan: Plan, at: Int) -> Row {
   job = plan.queue[at]
   Row {
-    id: job.street,
-    name: blocks[job.street].name,
-    score: job.score,
+    ..street_row(town, job.street),
     place: at + 1,
     treatment: job.treatment.label,
     cost: job.cost(),
+    cost_text: words.dollars(job.cost()),
     years: job.years_bought(),
+    years_text: job.years_bought().to_fixed(1),
     value: job.days_per_dollar(),
     status: status(plan.granted.has(job.street), at < plan.funded_count),
   }
