@@ -17,7 +17,9 @@ pub fn write(run: Run) -> Text {
   text
 }
 
-// This is none for damaged text, and for any run that the page couldn't have played.
+// This is none for text that isn't a run, or that grants what nobody asked for. It takes any budget
+// in range, even one between the slider's steps, so a link that's cut short may read as another
+// run.
 pub fn read_run(text: Str, start: Town) -> Run? {
   parts = text.split('-').list()
   var run = Run(try Seed.of(try parts[0].to_int()), start)
