@@ -18,8 +18,7 @@ pub fn write(run: Run) -> Text {
 }
 
 // This is none for text that isn't a run, or that grants what nobody asked for. It takes any budget
-// in range, even one between the slider's steps, so a link that's cut short may read as another
-// run.
+// in range, even between the slider's steps, so a link that's cut short may read as another run.
 pub fn read_run(text: Str, start: Town) -> Run? {
   parts = text.split('-').list()
   var run = Run(try Seed.of(try parts[0].to_int()), start)
