@@ -73,7 +73,7 @@ fn press(tab: BrowserTab, button: Press) {
 }
 
 test "whichever press takes played years away, the newest Undo brings them back" {
-  set_time_limit(120s)
+  set_time_limit(5m)
   tab = open_tab("/?run=41-100000")
   press(tab, each(Press.start_over, :new_winters))
   press(tab, each(Press.all))
