@@ -60,3 +60,27 @@ table price_list(score: Int) -> (Str, Int) {
   70..=84 => ("seal", 4)
   else    => ("nothing", 0)
 }
+
+// Each year has another budget, and two years in three grant every request.
+fn spending_in_a_busy_run(seed: Seed) -> List<Int> {
+  var run = Run(seed, atlas.starting_town)
+  for passed in 0..30 {
+    asking = requests_after(run, passed).map(request => request.street)
+    budget = (seed + passed * 7) % 29 * 25_000
+    run.advance(Decision { budget, granted: if passed % 3 == 0 { [] } else { asking } })
+  }
+
+  // Weighing a job by its year and its street tells apart two runs with the same total.
+  Policy.all.map(policy => run.years.sum(year => {
+    year.of(policy).plan.funded().sum(job => job.cost() * year.given().year * (job.street + 1))
+  }))
+}
+
+// These were recorded before a hearing could count traffic or promise a longest wait.
+test spending_in_a_busy_run {
+  0       => [4_070_609_931, 2_473_110_360]
+  7       => [4_266_049_044, 2_331_349_020]
+  41      => [5_315_327_961, 2_595_083_610]
+  620_765 => [4_300_859_298, 2_847_640_110]
+  999_999 => [4_675_354_790, 2_677_369_380]
+}
