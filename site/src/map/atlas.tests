@@ -20,3 +20,7 @@ test "no first inspection is overdue, or makes a street out to be worse than it 
     expect street.inspection.age <= id % 4 and street.inspection.found.life >= street.pavement.life
   }
 }
+
+test "every street's wait starts at 0" {
+  expect starting_town.streets.all(street => street.wait == 0)
+}
