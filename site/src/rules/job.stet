@@ -1,6 +1,6 @@
 // A piece of work that's proposed for one street, with its cost and the life that it should buy.
 import ./conditions { usual_wear }
-import ./layout { LaneFeet, StreetId, feet_per_mile }
+import ./layout { Class, LaneFeet, StreetId, feet_per_mile }
 import ./pavement { Score }
 import ./street { Street }
 import ./treatment { Treatment, listed_price, suits, treatment_for }
@@ -12,9 +12,11 @@ pub data Job {
   street: StreetId,
   treatment: Treatment,
   score: Score,
+  class: Class,
   lane_feet: LaneFeet,
   days_bought: Int,
   idle_years: Int,
+  wait: Int,
 } where days_bought >= 0
 
 pub spec fn Job.listed_cost(self) -> Int { listed_price(@treatment) * @lane_feet }
@@ -44,10 +46,12 @@ pub spec fn Job.is_sound(self, streets: [Street]) -> Bool {
   found = street.inspection.found
   life_bought = @treatment.applied_to(found).life - found.life
   suits(@treatment, found)
+    and @class == street.layout.class
     and @lane_feet == street.layout.lane_feet
     and @score == found.score()
     and @days_bought == life_bought * 365 / usual_wear(street.layout)
     and @idle_years == street.idle_years
+    and @wait == street.wait
 }
 
 pub fn job_for(id: StreetId, street: Street) -> Job? {
@@ -58,9 +62,11 @@ pub fn job_for(id: StreetId, street: Street) -> Job? {
     street: id,
     treatment,
     score: found.score(),
+    class: street.layout.class,
     lane_feet: street.layout.lane_feet,
     days_bought: life_bought * days_per_year / usual_wear(street.layout),
     idle_years: street.idle_years,
+    wait: street.wait,
   }
 }
 

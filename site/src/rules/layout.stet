@@ -8,11 +8,23 @@ pub type LaneFeet = Int where 1 <= it <= 52_800
 
 pub const feet_per_mile = 5280
 
-// `wear` is the life that traffic takes each year, before the town has grown.
-pub table Class | label: Str       | lanes: Int | wear: Int {
-  local         | "Side street"    | 2          | 20
-  collector     | "Through street" | 2          | 25
-  arterial      | "Main road"      | 3          | 30
+// `wear` is the life that traffic takes each year, before the town has grown. `weight` is how many
+// times as much traffic a lane carries as a side street's does.
+pub table Class | label: Str       | lanes: Int | wear: Int | weight: Int {
+  local         | "Side street"    | 2          | 20 | 1
+  collector     | "Through street" | 2          | 25 | 3
+  arterial      | "Main road"      | 3          | 30 | 6
+}
+
+// The standard that the weights are held to. Only claims use it.
+pub spec fn listed_weight(class: Class) -> Int {
+  vehicles_a_day = match class {
+    :local => 200
+    :collector => 600
+    :arterial => 1200
+  }
+
+  vehicles_a_day / 200
 }
 
 pub data Layout { road: Text, class: Class, lane_feet: LaneFeet }

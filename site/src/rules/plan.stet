@@ -1,4 +1,5 @@
 // A year's plan: the jobs in order, and how far down that order the money reaches.
+import ./choices { Choices }
 import ./job { Job, has_no_street_twice, jobs_for, leaves_no_street_out }
 import ./layout { StreetId }
 import ./street { Street }
@@ -10,11 +11,12 @@ pub type Dollars = Int where it >= 0
 pub type Policy = upkeep | worst_first
 
 // The first `funded_count` jobs of the queue are paid for. `granted` has the requests that were
-// moved to its front.
+// moved to its front, and `choices` has the director's other say in its order.
 pub type Plan {
   pub readonly queue: List<Job>,
   pub readonly funded_count: Size,
   pub readonly granted: List<StreetId>,
+  pub readonly choices: Choices,
   pub readonly available: Dollars,
   pub readonly spent: Dollars,
 }
@@ -62,18 +64,26 @@ pub fn Plan.funded_job(self, street: StreetId) -> Job? {
 }
 
 // Whether a policy lets `first` go ahead of `second`.
-spec fn Policy.allows(self, first: Job, second: Job) -> Bool {
-  match self {
-    :upkeep => first.days_per_dollar() >= second.days_per_dollar()
-    :worst_first => first.score <= second.score
-  }
+spec fn Policy.allows(self, first: Job, second: Job, choices: Choices) -> Bool {
+  if self == :worst_first { return first.score <= second.score }
+  is_overdue = choices.is_overdue(first.wait)
+  if is_overdue != choices.is_overdue(second.wait) { return is_overdue }
+  if is_overdue and first.wait != second.wait { return first.wait > second.wait }
+  choices.value_of(first) >= choices.value_of(second)
 }
 
 // The whole order: grants first, and then the policy's. Of two equal jobs, the street that has gone
 // longer without work is first, or else the one that's listed first, so no two jobs ever tie.
-spec fn Policy.puts_ahead(self, first: Job, second: Job, granted: [StreetId]) -> Bool {
+spec fn Policy.puts_ahead(
+  self,
+  first: Job,
+  second: Job,
+  granted: [StreetId],
+  choices: Choices,
+) -> Bool {
   if granted.has(first.street) != granted.has(second.street) { return granted.has(first.street) }
-  if @allows(first, second) != @allows(second, first) { return @allows(first, second) }
+  is_allowed = @allows(first, second, choices)
+  if is_allowed != @allows(second, first, choices) { return is_allowed }
   if first.idle_years != second.idle_years { return first.idle_years > second.idle_years }
   first.street < second.street
 }
@@ -82,8 +92,9 @@ spec fn Policy.puts_ahead(self, first: Job, second: Job, granted: [StreetId]) ->
 pub spec fn Plan.is_ranked_by(self, policy: Policy) -> Bool {
   every later in 0..@queue.size {
     every earlier in 0..later {
-      (@granted.has(@queue[earlier].street) or policy.allows(@queue[earlier], @queue[later]))
-        and policy.puts_ahead(@queue[earlier], @queue[later], @granted)
+      (@granted.has(@queue[earlier].street)
+          or policy.allows(@queue[earlier], @queue[later], @choices))
+        and policy.puts_ahead(@queue[earlier], @queue[later], @granted, @choices)
     }
   }
 }
@@ -131,14 +142,25 @@ pub spec fn Plan.is_right_for(
   policy: Policy,
   available: Int,
   asked: [StreetId],
+  choices: Choices,
 ) -> Bool {
-  @available == available and @is_for(streets) and @is_ranked_by(policy) and @hears(asked, streets)
+  @available == available
+    and @choices == choices
+    and @is_for(streets)
+    and @is_ranked_by(policy)
+    and @hears(asked, streets)
 }
 
 // The town never skips a job to reach a cheaper one. It saves up instead, or a main road's rebuild
 // could be passed over for ever.
-pub fn Plan.new(streets: [Street], policy: Policy, available: Dollars, asked: [StreetId]) -> Plan {
-  claim result.available == available
+pub fn Plan.new(
+  streets: [Street],
+  policy: Policy,
+  available: Dollars,
+  asked: [StreetId],
+  choices: Choices = Choices {},
+) -> Plan {
+  claim result.available == available and result.choices == choices
   claim result.is_for(streets) and result.is_ranked_by(policy)
   claim every id in result.granted { asked.has(id) }
   claim result.hears(asked, streets)
@@ -155,7 +177,9 @@ pub fn Plan.new(streets: [Street], policy: Policy, available: Dollars, asked: [S
 
   var queue = jobs_for(streets)
   granted = grants_that_fit(queue, asked, available, proof_only(streets))
-  queue.sort_by(job => (not granted.has(job.street), policy.rank(job), -job.idle_years, job.street))
+  queue.sort_by(
+    job => (not granted.has(job.street), policy.rank(job, choices), -job.idle_years, job.street)
+  )
   (funded_count, spent) = pay_in_order(queue, available)
   proof grants_are_reached(queue, granted, funded_count, available)
   prove every at in 0..funded_count {
@@ -164,13 +188,14 @@ pub fn Plan.new(streets: [Street], policy: Policy, available: Dollars, asked: [S
     paid_after_the_grants(queue, granted, funded_count, at)
   }
 
-  Plan { queue, funded_count, granted, available, spent }
+  Plan { queue, funded_count, granted, choices, available, spent }
 }
 
-fn Policy.rank(self, job: Job) -> Int {
+// A wait only counts once it's overdue, and then it counts for more than any value.
+fn Policy.rank(self, job: Job, choices: Choices) -> (Int, Int) {
   match self {
-    :upkeep => -job.days_per_dollar()
-    :worst_first => job.score
+    :upkeep => (if choices.is_overdue(job.wait) { -job.wait } else { 0 }, -choices.value_of(job))
+    :worst_first => (0, job.score)
   }
 }
 
@@ -228,6 +253,7 @@ pub spec fn look_alike(streets: [Street], others: [Street]) -> Bool {
     street.layout == others[id].layout
       and street.inspection == others[id].inspection
       and street.idle_years == others[id].idle_years
+      and street.wait == others[id].wait
   }
 }
 
@@ -241,10 +267,11 @@ pub proof fn only_one_plan_is_right(
   policy: Policy,
   available: Int,
   asked: [StreetId],
+  choices: Choices,
 ) {
   require look_alike(streets, others)
-  require plan.is_right_for(streets, policy, available, asked)
-  require other.is_right_for(others, policy, available, asked)
+  require plan.is_right_for(streets, policy, available, asked, choices)
+  require other.is_right_for(others, policy, available, asked, choices)
   claim plan == other
 
   same_grants(streets, others, asked, available)
@@ -259,7 +286,11 @@ pub proof fn only_one_plan_is_right(
     is_on_both(job, others, plan, streets)
   }
 
-  same_members_sorted(plan.queue, other.queue, (a, b) => policy.puts_ahead(a, b, plan.granted))
+  same_members_sorted(
+    plan.queue,
+    other.queue,
+    (a, b) => policy.puts_ahead(a, b, plan.granted, choices),
+  )
   stops_no_sooner(plan, other)
   stops_no_sooner(other, plan)
 }

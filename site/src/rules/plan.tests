@@ -1,5 +1,5 @@
 import ./pavement { Life, Pavement }
-import ./samples { side_street }
+import ./samples { side_street, waiting_street }
 
 // These cost $105,000 to rebuild, $42,000 to repave, $13,000 to overlay and $4,000 to seal.
 const streets: List<Street> = [50, 300, 900, 400, 600].map(life => side_street(life))
@@ -60,4 +60,57 @@ test "every grant that a plan accepts is funded" (lives: List<Life>, asked: List
   town = lives.map(life => side_street(life))
   plan = Plan(town, :upkeep, Int(money) * 10, asked.map(id => Int(id % 8)))
   expect plan.granted.all(id => plan.funded_job(id) is not none)
+}
+
+fn order_of(town: [Street], choices: Choices, asked: List<StreetId> = []) -> List<StreetId> {
+  Plan(town, :upkeep, 500_000, asked, choices: choices).queue.map(job => job.street)
+}
+
+test "counting traffic multiplies a job's whole days per dollar by 1, 3 or 6" {
+  town = [
+    waiting_street(:local, 600, 0),
+    waiting_street(:collector, 300, 0),
+    waiting_street(:arterial, 0, 0),
+    waiting_street(:arterial, 300, 0),
+  ]
+  choices = Choices { counts_traffic: true }
+  expect jobs_for(town).map(job => job.days_per_dollar()) == [432, 121, 72, 108]
+  expect jobs_for(town).map(job => choices.value_of(job)) == [432, 363, 432, 648]
+  expect order_of(town, Choices {}) == [0, 1, 3, 2]
+  expect order_of(town, choices) == [3, 0, 2, 1]
+
+  // The seal and the rebuild tie, so the one that has gone longer without work goes first.
+  expect order_of([town[0], Street { ..town[2], idle_years: 1 }], choices) == [1, 0]
+}
+
+// A seal, a repaving, and three rebuilds. The last of those is a main road's.
+const waiting: List<Street> = [
+  waiting_street(:local, 600, 0),
+  waiting_street(:local, 300, 9),
+  waiting_street(:local, 50, 10),
+  waiting_street(:local, 50, 12),
+  waiting_street(:arterial, 50, 10),
+]
+
+test "overdue streets go first, longest wait first, and equal waits keep their order" {
+  expect order_of(waiting, Choices {}) == [0, 1, 2, 3, 4]
+  expect order_of(waiting, Choices { promise: :fifteen }) == [0, 1, 2, 3, 4]
+  expect order_of(waiting, Choices { promise: :ten }) == [3, 2, 4, 0, 1]
+  expect order_of(waiting, Choices { promise: :five }) == [3, 2, 4, 1, 0]
+  expect order_of(waiting, Choices { promise: :ten, counts_traffic: true }) == [3, 4, 2, 0, 1]
+}
+
+test "a grant goes ahead of the overdue streets" {
+  expect order_of(waiting, Choices { promise: :ten }, asked: [1]) == [1, 3, 2, 4, 0]
+}
+
+test "the town saves for an overdue street, and the cheaper work behind it waits" {
+  choices = Choices { promise: :ten }
+  expect Plan(waiting, :upkeep, 104_999, [], choices: choices).spent == 0
+  expect funded_streets(Plan(waiting, :upkeep, 209_999, [], choices: choices)) == [3]
+}
+
+test "neither choice moves a street in a worst-first list" (choices: Choices) {
+  expect Plan(waiting, :worst_first, 0, [], choices: choices).queue.map(job => job.street)
+    == [2, 3, 4, 1, 0]
 }

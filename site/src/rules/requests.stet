@@ -1,5 +1,6 @@
 // Residents' requests: who comes to a hearing, and what it would take to say yes.
 import random
+import ./choices { Choices }
 import ./job { Job, job_for }
 import ./layout { StreetId }
 import ./plan { Dollars, accepted_grants, quote, total_quote }
@@ -76,11 +77,12 @@ pub fn prospect_of(street: StreetId, town: Town, decision: Decision) -> Prospect
   }
 
   job = job_for(street, town.streets[street]) else return :nothing_suits
-  refused = town.propose(:upkeep, decision.budget, decision.granted.filter(id => id != street))
+  others = decision.granted.filter(id => id != street)
+  refused = town.propose(:upkeep, decision.budget, others, decision.choices)
   if refused.funded_job(street) is not none { return :planned(job) }
 
   // Grants are paid in the order that they were made, and a repeat is ignored.
-  granted = town.propose(:upkeep, decision.budget, decision.granted + [street])
+  granted = town.propose(:upkeep, decision.budget, decision.granted + [street], decision.choices)
   if granted.funded_job(street) is none { return :too_dear(job, raise_for(job, town, decision)) }
 
   :affordable(job, refused.funded().filter(other => granted.funded_job(other.street) is none))
@@ -133,11 +135,11 @@ fn raise_for(job: Job, town: Town, decision: Decision) -> Dollars {
   raise
 }
 
-// What the town has left once it has paid the grants that it can.
+// What the town has left once it has paid the grants that it can, which no choice affects.
 fn money_left(town: Town, budget: Dollars, granted: [StreetId]) -> Int {
   claim result == left_after(town.streets, granted, budget + town.savings)
 
-  plan = town.propose(:upkeep, budget, granted)
+  plan = town.propose(:upkeep, budget, granted, Choices {})
   plan.available - plan.granted.sum(id => {
     job_for(id, town.streets[id])?.cost() else panic("an accepted grant has a job")
   })

@@ -1,6 +1,6 @@
 import ./conditions { Seed }
 import ./pavement { Pavement }
-import ./samples { side_street }
+import ./samples { side_street, waiting_street }
 import ./street { Street }
 
 // These cost $105,000 to rebuild, $42,000 to repave, $13,000 to overlay and $4,000 to seal.
@@ -34,6 +34,24 @@ test "a shortfall counts an earlier grant that would take the new money first" {
   // At $105,000 the repaving is paid ahead of it, so the rebuild needs $147,000.
   expect outlook(0, 105_000, granted: [1]) == "short by 42000"
   expect outlook(0, 40_000, granted: [1]) == "short by 107000"
+}
+
+test "what a request pushes out follows both choices" {
+  // The money pays for any one of these rebuilds.
+  town = Town {
+    streets: [
+      waiting_street(:local, 50, 0), waiting_street(:arterial, 50, 0),
+      waiting_street(:local, 50, 5),
+    ],
+  }
+
+  expect prospect_of(0, town, Decision { budget: 105_000 }) is :planned(_)
+  for (choices, loser) in [(Choices { counts_traffic: true }, 1), (Choices { promise: :five }, 2)] {
+    decision = Decision { budget: 105_000, choices }
+    :affordable(_, displaced) = prospect_of(0, town, decision) else panic("it can be granted")
+    expect displaced.map(job => job.street) == [loser]
+    expect prospect_of(loser, town, decision) is :planned(_)
+  }
 }
 
 test "a request can't get work that the last inspection doesn't call for" {

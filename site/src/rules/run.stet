@@ -1,4 +1,5 @@
 // The two towns, side by side, through the years that have been played.
+import ./choices { Choices }
 import ./conditions { Seed, YearNumber, conditions_for }
 import ./layout { StreetId }
 import ./plan { Policy }
@@ -13,7 +14,7 @@ pub const budget_step = 25_000
 pub type Budget = Int where 0 <= it <= most_budget
 
 // What the director settles at a hearing.
-pub data Decision { budget: Budget, granted: List<StreetId> = [] }
+pub data Decision { budget: Budget, granted: List<StreetId> = [], choices: Choices = Choices {} }
 
 pub type Year {
   pub readonly decision: Decision,
@@ -23,10 +24,11 @@ pub type Year {
   // Both towns get the same winter, traffic, digging and money.
   claim @upkeep.given == @worst_first.given and @upkeep.given.budget == @decision.budget
   claim @upkeep.policy == :upkeep and @worst_first.policy == :worst_first
-  // The director's grants reach the first town's plan.
+  // The director's grants and choices reach the first town's plan.
   claim @upkeep.plan.hears(@decision.granted, @upkeep.before.streets)
+  claim @upkeep.plan.choices == @decision.choices
   // Nothing ever jumps the second town's queue.
-  claim @worst_first.plan.granted.is_empty()
+  claim @worst_first.plan.granted.is_empty() and @worst_first.plan.choices == Choices {}
 
 pub fn Year.given(self) -> read Given { @upkeep.given }
 
@@ -83,7 +85,8 @@ pub fn Run.advance(edit self, decision: Decision) {
   year: YearNumber = played + 1
   conditions = conditions_for(@seed, year, @start.streets.map(street => street.layout))
   given = Given { year, budget: decision.budget, conditions }
-  upkeep = TownYear(@town(:upkeep, played), :upkeep, given, decision.granted)
+  upkeep =
+    TownYear(@town(:upkeep, played), :upkeep, given, decision.granted, choices: decision.choices)
   worst_first = TownYear(@town(:worst_first, played), :worst_first, given, [])
   @years.push(Year { decision, upkeep, worst_first })
 }

@@ -1,4 +1,5 @@
 // The director's place in a run. She can look at any year, and decide it again.
+import ./choices { Choices }
 import ./layout { StreetId }
 import ./plan { Plan, Policy, only_one_plan_is_right }
 import ./run { Budget, Decision, Run, Year, last_year }
@@ -94,12 +95,18 @@ pub fn Session.decision(self) -> Decision {
 pub fn Session.proposal(self, policy: Policy) -> Plan {
   spec town = @run.town(policy, @shown)
   spec asked = if policy == :upkeep { @decision().granted } else { [] }
+  spec choices = if policy == :upkeep { @decision().choices } else { Choices {} }
   claim result.spent <= @decision().budget + town.savings
-  claim result.is_right_for(town.streets, policy, @decision().budget + town.savings, asked)
+  claim result.is_right_for(town.streets, policy, @decision().budget + town.savings, asked, choices)
 
   decision = @decision()
   granted = if policy == :upkeep { decision.granted } else { [] }
-  @town(policy).propose(policy, decision.budget, granted)
+  @town(policy).propose(policy, decision.budget, granted, @choices(policy))
+}
+
+// The choices that a town goes by in the coming year. The director has no say in the second town's.
+pub fn Session.choices(self, policy: Policy) -> Choices {
+  if policy == :upkeep { @decision().choices } else { Choices {} }
 }
 
 // Whether the coming year has been played before, with some other decision.
@@ -242,6 +249,7 @@ proof fn runs_as_proposed(session: Session, run: Run) {
         policy,
         plan.available,
         asked,
+        plan.choices,
       )
     }
   }

@@ -1,4 +1,5 @@
 // One town, and one year in its life.
+import ./choices { Choices }
 import ./conditions { Conditions, YearNumber }
 import ./job { has_no_street_twice }
 import ./layout { StreetId }
@@ -10,10 +11,16 @@ pub data Town { streets: List<Street>, savings: Dollars = 0 }
 // All that a year brings a town from outside, which it has no say in.
 pub data Given { year: YearNumber, budget: Dollars, conditions: Conditions }
 
-pub fn Town.propose(self, policy: Policy, budget: Dollars, granted: [StreetId]) -> Plan {
-  claim result.is_right_for(@streets, policy, budget + @savings, granted)
+pub fn Town.propose(
+  self,
+  policy: Policy,
+  budget: Dollars,
+  granted: [StreetId],
+  choices: Choices,
+) -> Plan {
+  claim result.is_right_for(@streets, policy, budget + @savings, granted, choices)
 
-  Plan(@streets, policy, budget + @savings, granted)
+  Plan(@streets, policy, budget + @savings, granted, choices: choices)
 }
 
 pub type TownYear {
@@ -59,12 +66,18 @@ spec fn gets_its_due(
   }
 }
 
-pub fn TownYear.new(town: Town, policy: Policy, given: Given, granted: [StreetId]) -> TownYear {
+pub fn TownYear.new(
+  town: Town,
+  policy: Policy,
+  given: Given,
+  granted: [StreetId],
+  choices: Choices = Choices {},
+) -> TownYear {
   claim result.before == town and result.policy == policy and result.given == given
   claim every id in result.plan.granted { granted.has(id) }
-  claim result.plan.hears(granted, town.streets)
+  claim result.plan.hears(granted, town.streets) and result.plan.choices == choices
 
-  plan = town.propose(policy, given.budget, granted)
+  plan = town.propose(policy, given.budget, granted, choices)
   var streets = List<Street>()
   for id, street in town.streets { streets.push(after_year(id, street, plan, given)) }
 
@@ -86,10 +99,11 @@ pub proof fn runs_by_the_inspections(year: TownYear, other: TownYear, granted: [
   require year.given.budget == other.given.budget and year.before.savings == other.before.savings
   require year.plan.hears(granted, year.before.streets)
   require other.plan.hears(granted, other.before.streets)
+  require year.plan.choices == other.plan.choices
   claim year.plan == other.plan
 
   only_one_plan_is_right(
     year.plan, year.before.streets, other.plan, other.before.streets, year.policy,
-    year.plan.available, granted,
+    year.plan.available, granted, year.plan.choices,
   )
 }

@@ -1,0 +1,36 @@
+// The two choices that change the order of Sealbury's work: counting traffic, and a longest wait.
+import ./job { Job }
+import ./layout { listed_weight }
+
+pub table Promise | years: Int {
+  five            | 5
+  ten             | 10
+  fifteen         | 15
+  twenty          | 20
+}
+
+// Both start off.
+pub data Choices { counts_traffic: Bool = false, promise: Promise? = none }
+
+// The wait that each promise is held to. Only claims use it, so a slip in the table can't change it.
+spec fn promised_years(promise: Promise) -> Int {
+  match promise {
+    :five => 5
+    :ten => 10
+    :fifteen => 15
+    :twenty => 20
+  }
+}
+
+pub fn Choices.is_overdue(self, wait: Int) -> Bool {
+  claim result == (@promise is some(promise) and wait >= promised_years(promise))
+
+  @promise is some(promise) and wait >= promise.years
+}
+
+// The figure that Sealbury ranks a job by.
+pub fn Choices.value_of(self, job: Job) -> Int {
+  claim result == job.days_per_dollar() * (if @counts_traffic { listed_weight(job.class) } else { 1 })
+
+  if @counts_traffic { job.days_per_dollar() * job.class.weight } else { job.days_per_dollar() }
+}
