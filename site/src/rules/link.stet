@@ -1,7 +1,9 @@
 // A run as it's written in a link. Only the seed and the decisions are kept, and the years are
 // played again from those, so that no link can put a town in a state that breaks its rules.
 //
-// "7-400000.2.33-300000" is seed 7, a year with two streets granted, and a year with a cut.
+// "7-400000.2.33-300000" is seed 7, a year with two streets granted, and a year with a cut. A
+// year's choices follow its budget, so "400000tw10.2" counts traffic and promises ten years.
+import ./choices { Choices, Promise }
 import ./conditions { Seed }
 import ./requests { requests_after }
 import ./run { Budget, Decision, Run }
@@ -11,6 +13,8 @@ pub fn write(run: Run) -> Text {
   var text = "{run.seed}"
   for year in run.years {
     text.add("-{year.decision.budget}")
+    if year.decision.choices.counts_traffic { text.add("t") }
+    if year.decision.choices.promise is some(promise) { text.add("w{promise.years}") }
     for street in year.decision.granted { text.add(".{street}") }
   }
 
@@ -32,10 +36,18 @@ pub fn read_run(text: Str, start: Town) -> Run? {
 }
 
 fn read_decision(text: Str) -> Decision? {
-  var numbers = List<Int>()
-  for number in text.split('.') { numbers.push(try number.to_int()) }
+  parts = text.split('.').list()
+  var granted = List<Int>()
+  for street in parts[1..] { granted.push(try street.to_int()) }
 
-  Decision { budget: try Budget.of(numbers[0]), granted: numbers[1..] }
+  (funding, wait) = parts[0].cut('w')
+  budget = funding.strip_suffix("t") else funding
+  var choices = Choices { counts_traffic: funding.ends_with("t") }
+  if wait is some(years) {
+    choices.promise = try Promise.all.first_where(promise => "{promise.years}" == years)
+  }
+
+  Decision { budget: try Budget.of(try budget.to_int()), granted, choices }
 }
 
 fn was_possible(decision: Decision, run: Run) -> Bool {

@@ -9,11 +9,38 @@ test "a link has the seed, and each year's budget and grants" {
     == [Decision { budget: 150_000, granted: [2, 0] }, Decision { budget: 0 }]
 }
 
-test "any run reads back from its link" (seed: Seed, years: List<(Budget, Bool)>) {
+test "a link has each year's choices, and a year that names none has both off" {
+  text = "12-150000tw10.2-0t-0w5-0"
+  run = read_run(text, hamlet) else panic("it's a good link")
+  expect run.years.map(year => year.decision) == [
+    Decision {
+      budget: 150_000,
+      granted: [2],
+      choices: Choices { counts_traffic: true, promise: :ten },
+    },
+    Decision { budget: 0, choices: Choices { counts_traffic: true } },
+    Decision { budget: 0, choices: Choices { promise: :five } },
+    Decision { budget: 0 },
+  ]
+  expect write(run) == text
+}
+
+test "a link can't make a choice that a hearing doesn't offer" {
+  expect read_run(
+    each("7-5w", "7-5w0", "7-5w7", "7-5w5t", "7-5tt", "7-5w5w5", "7-t", "7t", "7-5.0t"),
+    hamlet,
+  ) is none
+}
+
+test "any run reads back from its link" (seed: Seed, years: List<(Budget, Bool, Choices)>) {
   var run = Run(seed, hamlet)
-  for (budget, says_yes) in years {
+  for (budget, says_yes, choices) in years {
     asking = requests_after(run, run.years.size).map(request => request.street)
-    run.advance(Decision { budget: budget / 20, granted: if says_yes { asking } else { [] } })
+    run.advance(Decision {
+      budget: budget / 20,
+      granted: if says_yes { asking } else { [] },
+      choices,
+    })
   }
 
   expect read_run(write(run), hamlet) == run

@@ -26,7 +26,7 @@ pub type Session {
       or (old @run.years).is_prefix_of(@run.years)
   }
   // Moving about confirms nothing, and what she confirmed doesn't follow her to another hearing.
-  claim every method except [set_budget, set_granted, confirm] {
+  claim every method except [set_budget, set_choices, set_granted, confirm] {
     not @is_confirmed or (old @is_confirmed and @shown == old @shown and @run == old @run)
   }
   // Until the run changes, nothing that she does at one hearing touches her change at another.
@@ -36,7 +36,7 @@ pub type Session {
     }
   }
   // Wherever she goes, each change still waits or has been run, unless she replaces played years.
-  claim every method except [set_budget, set_granted, discard_changes] {
+  claim every method except [set_budget, set_choices, set_granted, discard_changes] {
     ((old self).would_replace_years() and @run != old @run) or @still_has(old @drafts)
   }
   // She never passes a change without running it.
@@ -53,8 +53,10 @@ spec fn Session.still_has(self, changes: Map<Int, Decision>) -> Bool {
 // A session opens at the latest year of its run.
 pub fn Session.new(run: Run, first_budget: Budget) -> Session {
   claim result.run == run and result.shown == run.years.size and not result.is_confirmed
-  claim result.decision()
-    == Decision { budget: run.years.last()?.decision.budget else first_budget }
+  claim result.decision() == Decision {
+    budget: run.years.last()?.decision.budget else first_budget,
+    choices: run.years.last()?.decision.choices else Choices {},
+  }
 
   Session { run, shown: run.years.size, first_budget }
 }
@@ -79,17 +81,19 @@ pub fn Session.standing_budget(self) -> Budget {
 // What will be done in the coming year, as things stand.
 pub fn Session.decision(self) -> Decision {
   // A change only counts in the year that it was made for. Any other year stays as it was played,
-  // and a new one has the latest budget and no grants.
+  // and a new one has the latest budget and choices, and no grants.
   spec is_changed = @drafts.has(@shown)
   claim if is_changed { result == @drafts.get(@shown) }
   claim if not is_changed and @shown < @run.years.size { result == @run.years[@shown].decision }
   claim if not is_changed and @shown == @run.years.size {
     result.granted.is_empty()
       and result.budget == (@run.years.last()?.decision.budget else @first_budget)
+      and result.choices == (@run.years.last()?.decision.choices else Choices {})
   }
 
   if @drafts.get(@shown) is some(draft) { return draft }
-  @run.years.get(@shown)?.decision else Decision { budget: @standing_budget() }
+  if @run.years.get(@shown) is some(played) { return played.decision }
+  Decision { budget: @standing_budget(), choices: @latest_year()?.decision.choices else Choices {} }
 }
 
 pub fn Session.proposal(self, policy: Policy) -> Plan {
@@ -138,15 +142,24 @@ pub fn Session.confirm(edit self) {
 
 pub fn Session.set_budget(edit self, budget: Budget) {
   claim not @is_held()
-  claim @decision().budget == budget and @decision().granted == (old self).decision().granted
+  claim @decision() == Decision { ..(old self).decision(), budget }
 
   @drafts[@shown] = Decision { ..@decision(), budget }
+  @is_confirmed = true
+}
+
+pub fn Session.set_choices(edit self, choices: Choices) {
+  claim not @is_held()
+  claim @decision() == Decision { ..(old self).decision(), choices }
+
+  @drafts[@shown] = Decision { ..@decision(), choices }
   @is_confirmed = true
 }
 
 pub fn Session.set_granted(edit self, street: StreetId, is_granted: Bool) {
   spec others = (old self).decision().granted.filter(id => id != street)
   claim not @is_held() and @decision().budget == (old self).decision().budget
+  claim @decision().choices == (old self).decision().choices
 
   // A new grant comes after the others, so it can't take their money.
   claim @decision().granted == if is_granted { others + [street] } else { others }
@@ -180,9 +193,9 @@ pub fn Session.step(edit self) {
     identical(self, old self)
   }
 
-  // After a new year, its budget stands, and its grants are over.
+  // After a new year, its budget and its choices stand, and its grants are over.
   claim if @run != old @run {
-    @shown == @run.years.size and @decision() == Decision { budget: (old self).decision().budget }
+    @shown == @run.years.size and @decision() == Decision { ..(old self).decision(), granted: [] }
   }
 
   if not @can_step() { return }

@@ -21,6 +21,21 @@ test "a cut stays in force, but a grant is for one year" {
   expect session.run.years.map(year => year.decision.granted.size) == [0, 1, 0]
 }
 
+test "a choice stands until it's changed, and each played year keeps its own" {
+  (off, on) = (Choices {}, Choices { counts_traffic: true, promise: :ten })
+  var session = session_at(1)
+  session.set_choices(on)
+  session.go_to(2)
+  session.set_budget(5000)
+  session.set_granted(1, true)
+  session.go_to(4)
+  session.set_choices(off)
+  session.go_to(6)
+  expect session.run.years.map(year => year.decision.choices) == [off, on, on, on, off, off]
+  session.go_to(2)
+  expect session.choices(:upkeep) == on and session.choices(:worst_first) == off
+}
+
 test "looking back loses neither the later years nor a half-made decision" {
   var session = session_at(5)
   session.set_budget(7000)
@@ -62,9 +77,15 @@ test "the timeline stops at both ends" {
   expect session_at(99).shown == 30 and session_at(-1).shown == 0
 }
 
-test "the plan that's proposed is the plan that's run" (years: u8, budget: Budget, street: u8) {
+test "the plan that's proposed is the plan that's run" (
+  years: u8,
+  budget: Budget,
+  street: u8,
+  choices: Choices,
+) {
   var session = session_at(years % 30)
   session.set_budget(budget)
+  session.set_choices(choices)
   session.set_granted(street % 4, true)
   proposed = Policy.all.map(policy => session.proposal(policy))
   session.step()
@@ -73,13 +94,22 @@ test "the plan that's proposed is the plan that's run" (years: u8, budget: Budge
 
 // There are few choices, so that a year is often decided again, or decided as it was before.
 type Few = Int where 0 <= it <= 5
-type Move = step | go_to(Few) | set_budget(Few) | toggle_grant(Few) | confirm | discard_changes
+
+type Move =
+  | step
+  | go_to(Few)
+  | set_budget(Few)
+  | set_choices(Choices)
+  | toggle_grant(Few)
+  | confirm
+  | discard_changes
 
 fn make(edit session: Session, move: Move) {
   match move {
     :step => session.step()
     :go_to(years) => session.go_to(years)
     :set_budget(tens) => session.set_budget(tens * 10_000)
+    :set_choices(choices) => session.set_choices(choices)
     :toggle_grant(id) => session.set_granted(id, not session.decision().granted.has(id))
     :confirm => session.confirm()
     :discard_changes => session.discard_changes()
@@ -114,7 +144,7 @@ data Notes {
 fn Notes.coming(self) -> Decision {
   if @changes.get(@shown) is some(decision) { return decision }
   if @shown < @played.size { return @played[@shown] }
-  Decision { budget: @played.last()?.budget else 20_000 }
+  Decision { ..(@played.last() else Decision { budget: 20_000 }), granted: [] }
 }
 
 fn Notes.run_a_year(edit self) {
@@ -148,6 +178,11 @@ test "after any moves, a session agrees with plain notes, and its link reads bac
       :set_budget(tens) => {
         session.set_budget(tens * 10_000)
         notes.changes[notes.shown] = Decision { ..notes.coming(), budget: tens * 10_000 }
+        notes.has_acted = true
+      }
+      :set_choices(choices) => {
+        session.set_choices(choices)
+        notes.changes[notes.shown] = Decision { ..notes.coming(), choices }
         notes.has_acted = true
       }
       :toggle_grant(choice) => {
