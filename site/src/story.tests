@@ -1,6 +1,7 @@
 // Whole runs of the real town. These check what the page says in general, and audit its rules with
 // plain arithmetic that shares nothing with the planner.
 import ./map/atlas
+import ./rules/choices { Choices }
 import ./rules/conditions { Seed }
 import ./rules/figures { standing }
 import ./rules/plan { Policy }
@@ -30,13 +31,19 @@ test "on the largest budget, the policy makes little difference" (seed: Seed) {
   expect lead_on_largest_budget(seed).abs() <= 11
 }
 
-test "an auditor finds nothing wrong" (seed: Seed, hearings: List<(Budget, Bool)>) {
+// A hearing has a budget, a yes or a no to all of its requests, and the two choices.
+fn play(seed: Seed, hearings: [(Budget, Bool, Choices)]) -> Run {
   var run = Run(seed, atlas.starting_town)
-  for (budget, says_yes) in hearings {
+  for (budget, says_yes, choices) in hearings {
     asking = requests_after(run, run.years.size).map(request => request.street)
-    run.advance(Decision { budget, granted: if says_yes { asking } else { [] } })
+    run.advance(Decision { budget, granted: if says_yes { asking } else { [] }, choices })
   }
 
+  run
+}
+
+test "an auditor finds nothing wrong" (seed: Seed, hearings: List<(Budget, Bool, Choices)>) {
+  run = play(seed, hearings)
   for policy in Policy.all {
     var bank = 0
     for passed, year in run.years {
@@ -59,6 +66,59 @@ table price_list(score: Int) -> (Str, Int) {
   55..=69 => ("overlay", 13)
   70..=84 => ("seal", 4)
   else    => ("nothing", 0)
+}
+
+// These hearings come round again until the run is over, so that the waits grow long. Their budgets
+// are halved, or few streets would wait at all.
+fn thirty_of(hearings: [(Budget, Bool, Choices)]) -> List<(Budget, Bool, Choices)> {
+  List.filled_by(30, passed => {
+    (budget, says_yes, choices) = hearings[passed % hearings.size]
+    (budget / 2, says_yes, choices)
+  })
+}
+
+type Hearings = List<(Budget, Bool, Choices)> where it.size >= 1
+
+test "an auditor who counts the waits finds Sealbury's work in order" (
+  seed: Seed,
+  hearings: Hearings,
+) {
+  var waits = List.filled(atlas.blocks.size, 0)
+  for year in play(seed, thirty_of(hearings)).years {
+    (plan, choices) = (year.upkeep.plan, year.decision.choices)
+    promised = choices.promise?.years else 99
+    turns = plan.queue.filter(job => not plan.granted.has(job.street)).map(job => {
+      vehicles = match atlas.blocks[job.street].layout.class.label {
+        "Main road" if choices.counts_traffic => 1200
+        "Through street" if choices.counts_traffic => 600
+        else => 200
+      }
+
+      overdue_wait = if waits[job.street] >= promised { waits[job.street] } else { 0 }
+      (-overdue_wait, -job.days_per_dollar() * vehicles, -job.idle_years, job.street)
+    })
+
+    expect turns == turns.sorted()
+
+    paid = plan.funded().map(job => job.street)
+    if paid.any(id => waits[id] < promised and not year.decision.granted.has(id)) {
+      for id, wait in waits { expect wait < promised or paid.has(id) }
+    }
+
+    for id in paid { waits[id] = 0 }
+    for id, street in year.upkeep.after.streets {
+      if street.inspection.found.score() < 55 { waits[id] += 1 }
+    }
+
+    expect year.upkeep.after.streets.map(street => street.wait) == waits
+  }
+}
+
+test "neither choice changes anything in Worstead" (seed: Seed, hearings: Hearings) {
+  chosen = thirty_of(hearings)
+  plain = chosen.map(((budget, _, _)) => (budget, false, Choices {}))
+  expect play(seed, chosen).years.map(year => year.worst_first)
+    == play(seed, plain).years.map(year => year.worst_first)
 }
 
 // Each year has another budget, and two years in three grant every request.
