@@ -2,6 +2,7 @@
 import router
 import widgets/toasts
 import ./map/atlas
+import ./rules/choices { Choices }
 import ./rules/conditions { Seed }
 import ./rules/layout { StreetId }
 import ./rules/link
@@ -54,6 +55,11 @@ pub fn adopt() {
 pub fn set_budget(budget: Budget) {
   pause()
   @session.set_budget(budget)
+}
+
+pub fn set_choices(choices: Choices) {
+  pause()
+  @session.set_choices(choices)
 }
 
 pub fn set_granted(street: StreetId, is_granted: Bool) {

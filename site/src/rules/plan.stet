@@ -54,6 +54,14 @@ pub fn Plan.left_over(self) -> Dollars {
 
 pub fn Plan.mile_years(self) -> F64 { @funded().sum(job => job.mile_years()) }
 
+// How many of the streets in line are overdue, and how many of those are paid for.
+pub fn Plan.count_overdue(self) -> (Int, Int) {
+  (
+    @queue.count(job => @choices.is_overdue(job.wait)),
+    @funded().count(job => @choices.is_overdue(job.wait)),
+  )
+}
+
 pub fn Plan.funded_job(self, street: StreetId) -> Job? {
   claim match result {
     some(job) => job.street == street and @funded().has(job)

@@ -1,7 +1,8 @@
-.hearing { grid-area: hearing; display: flex; flex-direction: column; gap: 0.6rem; border-top: 4px solid var(--road-paint); }
+.hearing { grid-area: hearing; display: flex; flex-direction: column; gap: 0.4rem; border-top: 4px solid var(--road-paint); }
 h2 { font-size: 1.25rem; }
 header p, small, .sums { color: var(--muted-foreground); font-size: 0.82rem; }
 .sums { grid-column: 1 / -1; min-height: 2lh; }
+.overdue { grid-column: 1 / -1; font-size: 0.82rem; font-weight: 600; }
 .sums strong { color: var(--foreground); }
 
 .funding { display: grid; grid-template-columns: 1fr auto; align-items: baseline; gap: 0.1rem; }

@@ -5,6 +5,7 @@ import ../rules/run { budget_step, most_budget }
 import ../state
 import ../words
 import ./petitions { Petitions }
+import ./priorities { Priorities }
 
 pub view Hearing() {
   live year = state.session.shown + 1
@@ -75,5 +76,18 @@ view Proposal(policy: Policy) {
       if @savings > 0 { " (including {words.dollars(@savings)} saved)" }
       " and buys " <strong>"{@plan.mile_years().to_fixed(1)} mile-years"</strong> " of road life."
     </p>
+    if policy == :upkeep { <Priorities/> }
+    if @plan.choices.promise is not none {
+      (overdue, paid_for) = @plan.count_overdue()
+      <p class="overdue">{describe_overdue(overdue, paid_for)}</p>
+    }
   </section>
 }
+
+fn describe_overdue(overdue: Int, paid_for: Int) -> Text {
+  if overdue == 0 { return "No street is overdue." }
+  paid = if paid_for == 0 { "none" } else { "{paid_for}" }
+  "{overdue.with_noun("street is", "streets are")} overdue, and the plan pays for {paid}."
+}
+
+expect describe_overdue(1, 1) == "1 street is overdue, and the plan pays for 1."

@@ -1,0 +1,39 @@
+// The hearing's two choices about the order of Sealbury's work.
+import ../rules/choices { Choices, Promise }
+import ../state
+
+pub view Priorities() {
+  live choices = state.session.decision().choices
+
+  <div class="priorities">
+    <label>
+      "Count traffic"
+      <input
+        type="checkbox"
+        role="switch"
+        checked={@choices.counts_traffic}
+        on.change={state.set_choices(Choices { ..@choices, counts_traffic: checked })}
+      />
+    </label>
+    <div class="promise">
+      <span aria-hidden="true">"Longest wait, in years"</span>
+      // These are buttons, since in a select the N key would pick "No promise", and not run a year.
+      <div class="segmented" role="group" aria-label="Longest wait">
+        <Wait promise={none}/>
+        for promise in Promise.all { <Wait promise={promise}/> }
+      </div>
+    </div>
+  </div>
+}
+
+view Wait(promise: Promise?) {
+  live choices = state.session.decision().choices
+
+  <button
+    aria-label={if promise is some(it) { "{it.years} years" } else { "No promise" }}
+    aria-pressed={@choices.promise == promise}
+    on.click={state.set_choices(Choices { ..@choices, promise })}
+  >
+    if promise is some(it) { {it.years} } else { "No promise" }
+  </button>
+}
