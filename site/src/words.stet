@@ -1,6 +1,8 @@
 // How the page puts names, sums and events into words.
+import ./rules/choices { Choices, Promise }
 import ./rules/conditions { Conditions }
 import ./rules/job { Job }
+import ./rules/layout { Class }
 import ./rules/plan { Policy }
 import ./rules/street { Inspection }
 import ./rules/treatment { Treatment }
@@ -13,6 +15,14 @@ pub table town_name(policy: Policy) -> Str {
 pub table motto(policy: Policy) -> Str {
   :upkeep      => "Your town buys the most road life per dollar"
   :worst_first => "The twin town always fixes its worst streets first"
+}
+
+pub const traffic_rule: Text = "Sealbury counts traffic, so it multiplies days per dollar by "
+  + "{Class.collector.weight} on a through street and {Class.arterial.weight} on a main road."
+
+pub fn promise_rule(promise: Promise) -> Text {
+  "Sealbury has promised a longest wait of {promise.years} years, so overdue streets come next "
+    + "after any grants, longest wait first."
 }
 
 pub fn dollars(amount: Int) -> Text { "${amount.with_commas()}" }
@@ -73,3 +83,14 @@ pub fn why_no_work(inspection: Inspection) -> Str {
 }
 
 pub fn price(job: Job) -> Text { "{job.treatment.label} for {dollars(job.cost())}." }
+
+// Such as "10 years, overdue".
+pub fn wait(years: Int, choices: Choices) -> Text {
+  years.with_noun("year", "years") + if choices.is_overdue(years) { ", overdue" } else { "" }
+}
+
+// The figure that Sealbury ranks a job by, with its working if traffic counts.
+pub fn value(job: Job, choices: Choices) -> Text {
+  figure = choices.value_of(job).with_commas()
+  if choices.counts_traffic { "{job.days_per_dollar()} × {job.class.weight} = {figure}" } else { figure }
+}

@@ -2,6 +2,7 @@
 import fields
 import extra/data_table { DataTable, column }
 import ../map/atlas { blocks }
+import ../rules/choices { Choices }
 import ../rules/layout { StreetId }
 import ../rules/pavement { Score }
 import ../rules/plan { Plan, Policy }
@@ -17,6 +18,9 @@ data Row {
   name: Text,
   score: Score,
   score_text: Text,
+  wait: Int,
+  wait_text: Text,
+  is_overdue: Bool,
   place: Int? = none,
   treatment: Text = "",
   cost: Int? = none,
@@ -24,6 +28,7 @@ data Row {
   years: F64? = none,
   years_text: Text = "",
   value: Int? = none,
+  value_text: Text = "",
   status: Text = "Nothing suits",
 }
 
@@ -32,24 +37,31 @@ Row is fields.Fields
 pub view LineUp() {
   var policy = Policy.upkeep
   live town = state.session.town(@policy)
+  live plan = state.session.proposal(@policy)
+  live value_label = if @plan.choices.counts_traffic { "Days per dollar × traffic" } else { "Days per dollar" }
   live columns = [
     column("place", "Place", numeric: true),
     column("name", "Street"),
     column("score", "Last inspection", also_shows: ["score_text"]),
+    column("wait", "Wait", numeric: true, also_shows: ["wait_text"]),
     column("treatment", "Treatment"),
     column("cost", "Cost", numeric: true, also_shows: ["cost_text"]),
     column("years", "Years added", numeric: true, also_shows: ["years_text"]),
-    column("value", "Days per dollar", numeric: true),
+    column("value", @value_label, numeric: true, also_shows: ["value_text"]),
     column("status", "Status"),
   ]
   live table =
-    data_table.table(rows_of(@town, state.session.proposal(@policy)), row => row.name, @columns)
+    data_table.table(rows_of(@town, @plan), row => row.name, @columns)
 
   <p class="muted">
     "Each town works down its list until the next job costs more than it has left, and saves the "
-    "rest. Days per dollar is how much longer one dollar keeps one foot of one lane going."
+    "rest. Worstead ranks by the last inspection's score, and Sealbury by days per dollar, which is "
+    "how much longer one dollar keeps one foot of one lane going. "
+    "A wait is the years that a street has been on file as poor or failed since its last work."
+    if @plan.choices.counts_traffic { " {words.traffic_rule}" }
+    if @plan.choices.promise is some(promise) { " {words.promise_rule(promise)}" }
   </p>
-  <DataTable table={@table} label="{words.town_name(@policy)}'s streets">
+  <DataTable class="line-up" table={@table} label="{words.town_name(@policy)}'s streets">
     view buttons() {
       <div class="segmented" role="group" aria-label="Town">
         for choice in Policy.all {
@@ -63,8 +75,10 @@ pub view LineUp() {
       match field {
         "name" => <StreetLink id={row.id}/>
         "score" => "{row.score_text}"
+        "wait" => <span class.badge={row.is_overdue} class.warning={row.is_overdue}>{row.wait_text}</span>
         "cost" => "{row.cost_text}"
         "years" => "{row.years_text}"
+        "value" => "{row.value_text}"
         "status" => <span class="badge" class.success={row.status is "Funded" | "Granted"}>
           {row.status}
         </span>
@@ -77,33 +91,38 @@ pub view LineUp() {
 fn rows_of(town: Town, plan: Plan) -> List<Row> {
   var rows = List.filled_by(plan.queue.size, at => row_in_line(town, plan, at))
   for id in 0..town.streets.size {
-    if not plan.queue.any(job => job.street == id) { rows.push(street_row(town, id)) }
+    if not plan.queue.any(job => job.street == id) { rows.push(street_row(town, id, plan.choices)) }
   }
 
   rows
 }
 
-fn street_row(town: Town, id: StreetId) -> Row {
+fn street_row(town: Town, id: StreetId, choices: Choices) -> Row {
   inspection = town.streets[id].inspection
+  wait = town.streets[id].wait
   Row {
     id,
     name: blocks[id].name,
     score: inspection.found.score(),
     score_text: words.finding(inspection),
+    wait,
+    wait_text: words.wait(wait, choices),
+    is_overdue: choices.is_overdue(wait),
   }
 }
 
 fn row_in_line(town: Town, plan: Plan, at: Int) -> Row {
   job = plan.queue[at]
   Row {
-    ..street_row(town, job.street),
+    ..street_row(town, job.street, plan.choices),
     place: at + 1,
     treatment: job.treatment.label,
     cost: job.cost(),
     cost_text: words.dollars(job.cost()),
     years: job.years_bought(),
     years_text: job.years_bought().to_fixed(1),
-    value: job.days_per_dollar(),
+    value: plan.choices.value_of(job),
+    value_text: words.value(job, plan.choices),
     status: status(plan.granted.has(job.street), at < plan.funded_count),
   }
 }

@@ -1,4 +1,4 @@
-import test_tabs { css, open_tab, wait }
+import test_tabs { BrowserTab, css, open_tab, wait }
 import ../map/atlas { blocks }
 import ../rules/plan { Policy }
 import ../reference { usual_run }
@@ -28,10 +28,11 @@ test "a granted request heads the list, with its figures" {
   tab.click("Grant 300 Orchard St")
 
   // It was found with 135 points of life. 865 more, at 38 a year, is 8,308 days, for $105 a foot.
-  expect tab.texts(css(".papers tbody td"))[..8] == [
+  expect tab.texts(css(".papers tbody td"))[..9] == [
     "1",
     "300 Orchard St",
     "20 (failed), 2 years ago",
+    "0 years",
     "Rebuild",
     "$302,400",
     "22.8",
@@ -40,6 +41,59 @@ test "a granted request heads the list, with its figures" {
   ]
   tab.click("Open 300 Orchard St")
   expect tab.texts(css("dialog h2")) == ["300 Orchard St"]
+}
+
+// The street, its wait, the figure that it's ranked by and its status, for the first rows.
+fn first_rows(tab: BrowserTab, count: Int) -> List<Text> {
+  cells = tab.texts(css(".papers tbody td"))
+  List.filled_by(count, row => [1, 3, 7, 8].map(at => cells[row * 9 + at]).join(" | "))
+}
+
+test "with traffic counted, the list shows how each figure is worked out" {
+  tab = open_tab("/")
+  tab.click("Who's next")
+  tab.click("Count traffic")
+  expect first_rows(tab, 1) == ["100 Depot Ave | 0 years | 342 × 6 = 2,052 | Funded"]
+  expect tab.has_text(css(".papers p.muted"), "by 3 on a through street and 6 on a main road.")
+}
+
+test "under a promise, the overdue streets head the list, and the seals wait behind them" {
+  tab = open_tab("/")
+  tab.type("Year", "10")
+  tab.click("Who's next")
+  expect first_rows(tab, 5)[4] == "600 Mill Rd | 10 years | 80 | Funded"
+  tab.click("10 years")
+  expect first_rows(tab, 5) == [
+    "600 Mill Rd | 10 years, overdue | 80 | Funded",
+    "100 Ridge Rd | 10 years, overdue | 80 | Waits",
+    "300 Depot Ave | 10 years, overdue | 72 | Waits",
+    "600 Main St | 10 years, overdue | 72 | Waits",
+    "100 Church Ave | 0 years | 345 | Waits",
+  ]
+  expect tab.has_text(css(".papers p.muted"), "promised a longest wait of 10 years,")
+  tab.click("Count traffic")
+  expect first_rows(tab, 4) == [
+    "300 Depot Ave | 10 years, overdue | 72 × 6 = 432 | Funded",
+    "600 Main St | 10 years, overdue | 72 × 6 = 432 | Waits",
+    "600 Mill Rd | 10 years, overdue | 80 × 3 = 240 | Waits",
+    "100 Ridge Rd | 10 years, overdue | 80 × 3 = 240 | Waits",
+  ]
+}
+
+test "Worstead's list has its own waits, and neither choice changes it" {
+  tab = open_tab("/")
+  tab.type("Year", "10")
+  tab.click("Who's next")
+  tab.click("Worstead's list")
+  year = usual_run(11).years[10].worst_first
+  id = year.plan.queue[0].street
+  expect year.before.streets[id].wait >= 5
+  expect first_rows(tab, 1)[0]
+    .starts_with("{blocks[id].name} | {year.before.streets[id].wait} years |")
+  before = tab.texts(css(".papers"))
+  tab.click("Count traffic")
+  tab.click("5 years")
+  expect tab.texts(css(".papers")) == before
 }
 
 test "the books add up to the dollar, through a cut" {
@@ -118,10 +172,16 @@ test "searching the list for a grade finds the streets that were inspected at it
 test "whatever a cell of the list shows, searching for it finds that street" {
   set_time_limit(120s)
   tab = open_tab("/")
-  tab.type("Year", each("0", "9"))
+  (year, choices) = each(("0", false), ("9", false), ("9", true))
+  tab.type("Year", year)
+  if choices {
+    tab.click("Count traffic")
+    tab.click("5 years")
+  }
+
   tab.click("Who's next")
   row = tab.texts(css(".papers tbody tr:first-child td"))
-  tab.type("Search", row[each(0..8)])
+  tab.type("Search", row[each(0..9)])
   wait(1s)
   expect tab.texts(css(".papers tbody .link")).first() == row[1]
 }

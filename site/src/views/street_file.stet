@@ -2,7 +2,8 @@
 import icons { Icon }
 import widgets/dialog { Dialog }
 import ../map/atlas { blocks }
-import ../rules/job { Job }
+import ../rules/choices { Choices }
+import ../rules/job { Job, job_for }
 import ../rules/layout { StreetId }
 import ../rules/plan { Policy }
 import ../rules/street { Street }
@@ -52,6 +53,7 @@ view Side(id: StreetId, policy: Policy) {
     years => state.session.run.town(policy, years).streets[id],
   )
   live street = @history[state.session.shown]
+  live choices = state.session.choices(policy)
   live works = state.session.run.years[..state.session.shown].filter_map(
     year => year.of(policy).plan.funded_job(id).map(job => Work { year: year.given().year, job })
   )
@@ -70,7 +72,13 @@ view Side(id: StreetId, policy: Policy) {
       <dd>{words.finding(@street.inspection)}</dd>
       <dt>"Work so far"</dt>
       <dd>{describe_work(@works)}</dd>
+      <dt>"Wait"</dt>
+      <dd>{words.wait(@street.wait, @choices)}</dd>
       if not state.session.is_at_end() {
+        if job_for(id, @street) is some(job) {
+          <dt>"Ranked by"</dt>
+          <dd>{describe_rank(job, policy, @choices)}</dd>
+        }
         <dt>"Coming year"</dt>
         <dd>{outlook(id, policy, @street)}</dd>
       }
@@ -96,6 +104,13 @@ fn describe_work(works: [Work]) -> Text {
   if works.is_empty() { return "None" }
   events = works.map(it => "{it.job.treatment.name} in year {it.year}").join(", ")
   "{words.dollars(works.sum(it => it.job.cost()))}: {events}"
+}
+
+fn describe_rank(job: Job, policy: Policy, choices: Choices) -> Text {
+  if policy == :worst_first { return "Its last inspection's score: {job.score}" }
+  first = if choices.is_overdue(job.wait) { "Its wait, and then days" } else { "Days" }
+  traffic = if choices.counts_traffic { " × traffic" } else { "" }
+  "{first} per dollar{traffic}: {words.value(job, choices)}"
 }
 
 fn outlook(id: StreetId, policy: Policy, street: Street) -> Text {

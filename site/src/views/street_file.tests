@@ -14,6 +14,8 @@ test "a street's file says why it waits" {
     expect tab.texts(css(".side.town-{policy.name} dd")) == [
       "{run.start.streets[2].inspection.found.score()} (failed), 2 years ago",
       "None",
+      "0 years",
+      if policy == :upkeep { "Days per dollar: 79" } else { "Its last inspection's score: 20" },
       "Rebuild for $302,400. It waits, since it's number {ahead + 1} in line and the money covers {plan.funded().size}.",
     ]
   }
@@ -23,7 +25,7 @@ test "a street's file follows a grant through to the work" {
   tab = open_tab("/")
   tab.click("Grant 300 Orchard St")
   tab.click("300 Orchard St")
-  expect tab.texts(css(".side.town-upkeep dd"))[2]
+  expect tab.texts(css(".side.town-upkeep dd"))[4]
     == "Rebuild for $302,400. It's funded, by request."
   tab.click("Close")
   tab.click("Next year")
@@ -34,12 +36,38 @@ test "a street's file follows a grant through to the work" {
   expect tab.texts(css(".side.town-upkeep dd")) == [
     "100 (excellent), 1 year ago",
     "$302,400: rebuild in year 1",
+    "0 years",
     "Nothing suits its last inspection. It needed no work at the time.",
   ]
   expect tab.attribute(css(".side.town-upkeep .true"), "points")?.ends_with(" 49.0,11.2") == true
   expect tab.attribute(css(".side.town-upkeep .believed"), "points")?.ends_with(" 49.0,8.0") == true
   expect tab.count(css(".side.town-upkeep circle")) == 1
   expect tab.texts(css(".side.town-worst_first dd"))[1] == "None"
+}
+
+test "a street's file has its wait in each town, and follows the choices in Sealbury alone" {
+  tab = open_tab("/")
+  tab.type("Year", "10")
+  tab.click("100 Ridge Rd")
+  expect tab.texts(css(".side.town-upkeep dd"))[2..4] == ["10 years", "Days per dollar: 80"]
+  theirs = tab.texts(css(".side.town-worst_first dd"))
+  tab.click("Close")
+  tab.click("Count traffic")
+  tab.click("10 years")
+  tab.click("100 Ridge Rd")
+  expect tab.texts(css(".side.town-upkeep dd"))[2..] == [
+    "10 years, overdue",
+    "Its wait, and then days per dollar × traffic: 80 × 3 = 240",
+    "Rebuild for $302,610. It waits, since it's number 4 in line and the money covers 1.",
+  ]
+  expect tab.texts(css(".side.town-worst_first dd")) == theirs
+}
+
+test "after the last year, a street's file has its wait, and no rank" {
+  tab = open_tab("/")
+  tab.type("Year", "30")
+  tab.click("300 Depot Ave")
+  expect tab.texts(css(".side.town-upkeep dd"))[1..] == ["None", "30 years"]
 }
 
 test "opening a street pauses the run, and Escape closes it" {
