@@ -12,9 +12,16 @@ pub table town_name(policy: Policy) -> Str {
   :worst_first => "Worstead"
 }
 
-pub table motto(policy: Policy) -> Str {
-  :upkeep      => "Your town buys the most road life per dollar"
-  :worst_first => "The twin town always fixes its worst streets first"
+pub fn motto(policy: Policy, choices: Choices) -> Str {
+  if policy == :worst_first { return "The twin town always fixes its worst streets first" }
+  sealbury_motto(choices.counts_traffic, choices.promise is not none)
+}
+
+table sealbury_motto(counts_traffic: Bool, has_promised: Bool) -> Str {
+  false | false => "Your town buys the most road life per dollar"
+  true  | false => "Your town weighs road life per dollar by traffic"
+  false | true  => "Your town puts overdue streets first, then life per dollar"
+  true  | true  => "Your town puts overdue streets first, then life per dollar × traffic"
 }
 
 pub const traffic_rule: Text = "Sealbury counts traffic, so it multiplies days per dollar by "

@@ -1,5 +1,6 @@
 .explainer { display: grid; grid-template-columns: repeat(3, 1fr); gap: 1.25rem 2.5rem; }
 .answer { grid-column: 1 / -1; max-width: 60rem; font-size: 1.3rem; line-height: 1.4; }
+.caveat { grid-column: 1 / -1; max-width: 60rem; padding-left: 0.7rem; border-left: 3px solid var(--sealbury); }
 section { display: grid; align-content: start; gap: 0.6rem; }
 h3 { font-size: 1rem; }
 .muted, .assumptions, .prices { font-size: 0.88rem; }

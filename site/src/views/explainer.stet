@@ -5,6 +5,7 @@ import ../rules/layout { Layout }
 import ../rules/pavement { Grade, Life, Pavement, full_life, grade_of }
 import ../rules/run { last_year }
 import ../rules/street { Inspection, Street }
+import ../state
 import ../words
 import ./chart { Chart, points_of, x_of, y_of }
 
@@ -24,6 +25,7 @@ const scores_left_alone: List<Int> = List.filled_by(last_year + 1, year => {
 })
 
 pub view Explainer() {
+  live choices = state.session.choices(:upkeep)
   (seal, rebuild) = (jobs[0], jobs[3])
 
   <div class="explainer">
@@ -34,6 +36,17 @@ pub view Explainer() {
       <strong>"{seal.days_per_dollar() / rebuild.days_per_dollar()} times the road life"</strong>
       ". The decent streets won't stay decent, either."
     </p>
+    if @choices.counts_traffic {
+      <p class="caveat">
+        "That's between streets of one kind. {words.traffic_rule} So a busy road's repair can come "
+        "ahead of a side street's seal."
+      </p>
+    }
+    if @choices.promise is some(promise) {
+      <p class="caveat">
+        "{words.promise_rule(promise)} Even a seal waits until they're all paid for."
+      </p>
+    }
     <section>
       <h3>"A new street that's left alone"</h3>
       <Decline/>

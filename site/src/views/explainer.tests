@@ -18,3 +18,19 @@ test "a street that's left alone is good for 13 years, and fails in 9 more" {
   expect scores_left_alone.find_last_where(score => score >= 70) == 13
   expect scores_left_alone.find_where(score => score < 30) == 13 + 9
 }
+
+test "the answer says where the director's choices overrule it" with test_tabs {
+  tab = open_tab("/")
+  expect tab.count(css(".caveat")) == 0
+  tab.click("Count traffic")
+  tab.click("15 years")
+  expect tab.texts(css(".caveat")) == [
+    "That's between streets of one kind. Sealbury counts traffic, so it multiplies days per dollar "
+      + "by 3 on a through street and 6 on a main road. So a busy road's repair can come ahead of a "
+      + "side street's seal.",
+    "Sealbury has promised a longest wait of 15 years, so overdue streets come next after any "
+      + "grants, longest wait first. Even a seal waits until they're all paid for.",
+  ]
+  tab.click("Count traffic")
+  expect tab.count(css(".caveat")) == 1 and tab.has_text(css(".caveat"), "15 years")
+}

@@ -24,7 +24,7 @@ view TownCard(policy: Policy) {
   <section class="panel town town-{policy.name}" aria-label={words.town_name(policy)}>
     <header>
       <h2>{words.town_name(policy)}</h2>
-      <p>{words.motto(policy)}</p>
+      <p>{words.motto(policy, state.session.choices(policy))}</p>
     </header>
     <div class="frame">
       <Zoomable label="Streets of {words.town_name(policy)}" zoom={edit @zoom} most={4.0}>

@@ -14,6 +14,20 @@ test "each town shows its own figures for the year on the timeline" {
   expect tab.count(css(".town-worst_first .street.grade-failed")) == 23
 }
 
+test "Sealbury's motto follows the choices of the year on the timeline" {
+  tab = open_tab("/?run=7-400000-400000t-400000w5" + "-400000tw5".repeat(27))
+  for (year, motto) in [
+    ("0", "Your town buys the most road life per dollar"),
+    ("1", "Your town weighs road life per dollar by traffic"),
+    ("2", "Your town puts overdue streets first, then life per dollar"),
+    ("30", "Your town puts overdue streets first, then life per dollar × traffic"),
+  ] {
+    tab.type("Year", year)
+    expect tab.texts(css(".town header p"))
+      == [motto, "The twin town always fixes its worst streets first"]
+  }
+}
+
 test "the maps color each street by its true state, or by its last inspection" {
   tab = open_tab("/")
   tab.type("Year", "6")
