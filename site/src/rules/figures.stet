@@ -1,8 +1,10 @@
 // The figures that sum up a town, and a run.
 import ./conditions { Winter }
+import ./layout { listed_weight }
 import ./pavement { Grade }
 import ./plan { Policy }
 import ./run { Run, books_balance }
+import ./street { Street }
 import ./town { Town, TownYear }
 import ./treatment { Treatment }
 
@@ -18,6 +20,30 @@ pub fn count_graded(town: Town, grade: Grade) -> Int {
 }
 
 pub fn count_bad(town: Town) -> Int { count_graded(town, :poor) + count_graded(town, :failed) }
+
+// The percentage of a town's driving that's on streets that are truly poor or failed.
+pub fn rough_driving(town: Town) -> Int {
+  spec whole =
+    town.streets.sum(street => street.layout.lane_feet * listed_weight(street.layout.class))
+  spec share = town.streets.sum(street => {
+    if street.pavement.score() <= 54 {
+      street.layout.lane_feet * listed_weight(street.layout.class)
+    } else {
+      0
+    }
+  })
+
+  // It's the nearest whole number, and a half goes up.
+  claim whole == 0 or (2 * result - 1) * whole <= 200 * share < (2 * result + 1) * whole
+
+  total = town.streets.sum(driving)
+  if total == 0 { return 0 }
+  rough =
+    town.streets.sum(street => if street.pavement.grade().is_bad() { driving(street) } else { 0 })
+  (200 * rough + total) / (2 * total)
+}
+
+fn driving(street: Street) -> Int { street.layout.lane_feet * street.layout.class.weight }
 
 // What it would cost to repave every poor street and rebuild every failed one.
 pub fn backlog(town: Town) -> Int {
@@ -38,7 +64,14 @@ pub fn spent_on(year: TownYear, treatment: Treatment) -> Int {
 }
 
 // Where a town stands after some years. The potholes and the spending are totals for them all.
-pub data Standing { score: Int, bad_streets: Int, backlog: Int, potholes: Int, spent: Int }
+pub data Standing {
+  score: Int,
+  bad_streets: Int,
+  rough_driving: Int,
+  backlog: Int,
+  potholes: Int,
+  spent: Int,
+}
 
 pub fn standing(run: Run, policy: Policy, years: Int) -> Standing {
   require 0 <= years <= run.years.size
@@ -53,6 +86,7 @@ pub fn standing(run: Run, policy: Policy, years: Int) -> Standing {
   Standing {
     score: average_score(town),
     bad_streets: count_bad(town),
+    rough_driving: rough_driving(town),
     backlog: backlog(town),
     potholes: played.sum(year => count_potholes(year.of(policy))),
     spent: played.sum(year => year.of(policy).plan.spent),

@@ -1,6 +1,7 @@
 import ./conditions { Conditions }
+import ./pavement { Pavement }
 import ./run { Decision }
-import ./samples { side_street }
+import ./samples { side_street, waiting_street }
 import ./town { Given }
 
 // These score 14, 44, 76 and 100.
@@ -16,6 +17,20 @@ test "a large street counts for more in the average" {
 test "the backlog is the cost of the poor and the failed streets" {
   expect count_bad(hamlet) == 2
   expect backlog(hamlet) == 4000 * 105 + 1000 * 42
+}
+
+test "rough driving weighs the streets that are truly bad by their size and their traffic" {
+  slipped = Street { ..waiting_street(:collector, 900, 0), pavement: Pavement { life: 369 } }
+  town = Town { streets: [side_street(50), slipped, waiting_street(:arterial, 370, 0)] }
+  expect rough_driving(town) == 40
+  expect rough_driving(Town { streets: [] }) == 0
+}
+
+test "rough driving rounds a half up" {
+  // Five eighths of the hamlet is bad.
+  expect rough_driving(hamlet) == 63
+  expect rough_driving(Town { streets: [side_street(50, 1), side_street(900, 199)] }) == 1
+  expect rough_driving(Town { streets: [side_street(50, 1), side_street(900, 200)] }) == 0
 }
 
 test "a year's potholes are counted after its work and its winter" {

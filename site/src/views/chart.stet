@@ -37,7 +37,15 @@ pub fn round_up(value: Int, least: Int) -> Int {
 expect [0, 100, 101, 650, 801, 18_876].map(value => round_up(value, 100))
   == [100, 100, 200, 800, 1000, 20_000]
 
-pub type Unit = count | dollars
+pub type Unit = count | percent | dollars
+
+pub fn Unit.write(self, value: Int) -> Text {
+  match self {
+    :count => value.with_commas()
+    :percent => "{value}%"
+    :dollars => words.rough_dollars(value)
+  }
+}
 
 pub view Chart(label: Str, most: Int, unit: Unit = :count, children: view()) {
   <svg viewBox="0 0 {width} {height}" role="img" aria-label={label}>
@@ -46,7 +54,7 @@ pub view Chart(label: Str, most: Int, unit: Unit = :count, children: view()) {
       y = y_of(value, most)
       <line x1={left} x2={right} y1={y} y2={y}/>
       <text class="value" x={left - 5.0} y={y}>
-        {if unit == :dollars { words.rough_dollars(value) } else { value.with_commas() }}
+        {unit.write(value)}
       </text>
     }
     for year in 0..=last_year by 10 {

@@ -105,6 +105,10 @@ view Assumptions() {
         "before it needs repaving."
       </li>
       <li>"Money that isn't spent is saved, and nothing is borrowed."</li>
+      <li>
+        "Rough driving is the share of driving that's on poor or failed streets. A side street's lane "
+        "carries 200 vehicles a day, a through street's 600 and a main road's 1,200."
+      </li>
       <li>"A mile-year is one more year of life for a mile of one lane."</li>
       <li>
         "The towns and their prices are made up. They show how the trade works, and "

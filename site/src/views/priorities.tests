@@ -11,9 +11,11 @@ fn plan_of(tab: BrowserTab, policy: Str) -> Text {
   tab.texts(css(".proposal.town-{policy} p")).join(" | ")
 }
 
-fn final_score(tab: BrowserTab) -> Text {
+// A town's score and its rough driving, after the last year.
+fn ending(tab: BrowserTab, policy: Str = "upkeep") -> Text {
   tab.type("Year", "30")
-  tab.texts(css(".town.town-upkeep dd"))[0]
+  figures = tab.texts(css(".town.town-{policy} dd"))
+  "{figures[0]}, {figures[2]}"
 }
 
 test "counting traffic changes Sealbury's plan at once, and not Worstead's" {
@@ -67,7 +69,7 @@ test "under a promise a grant still comes first, and a cut leaves the town savin
 
 test "the choices are part of a year's decision, when it's taken back, replaced or reloaded" {
   tab = open_tab("/")
-  expect final_score(tab) == "67"
+  expect ending(tab) == "67, 33%"
   tab.type("Year", "10")
   for button in ["Keep the year as it was played", "Adopt the plan for year 11"] {
     expect chosen(tab) == (false, "No promise") and tab.count(css(".hearing .warning")) == 0
@@ -77,10 +79,10 @@ test "the choices are part of a year's decision, when it's taken back, replaced 
     tab.click(button)
   }
 
-  expect final_score(tab) == "51"
+  expect ending(tab) == "51, 16%"
   tab.reload()
   expect tab.address() == "/?run=7" + "-400000".repeat(10) + "-400000tw15".repeat(20)
-  expect final_score(tab) == "51"
+  expect ending(tab) == "51, 16%"
   for (years, choices) in [(9, (false, "No promise")), (10, (true, "15")), (29, (true, "15"))] {
     tab.type("Year", "{years}")
     expect chosen(tab) == choices
@@ -90,7 +92,7 @@ test "the choices are part of a year's decision, when it's taken back, replaced 
 test "an old link opens with both choices off" {
   tab = open_tab("/?run=7-400000-325000.2")
   expect tab.texts(css(".clock")) == ["Year 2 of 30"] and chosen(tab) == (false, "No promise")
-  expect final_score(tab) == "56"
+  expect ending(tab) == "56, 53%" and ending(tab, policy: "worst_first") == "25, 91%"
 }
 
 test "making a choice pauses the run, and the keys still work after it" {

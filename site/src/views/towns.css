@@ -23,18 +23,23 @@ header p { color: var(--muted-foreground); font-size: 0.85rem; }
   transition: flex-grow 0.5s;
 }
 
-dl { display: grid; grid-template-columns: repeat(4, 1fr); gap: 0.4rem; margin: 0; padding: 0.55rem 0.85rem 0.65rem; }
+dl { display: grid; grid-template-columns: repeat(5, auto); gap: 0.4rem; margin: 0; padding: 0.55rem 0.85rem 0.65rem; }
 dl div { display: flex; flex-direction: column-reverse; justify-content: start; }
 dt { color: var(--muted-foreground); font-size: 0.75rem; font-weight: 400; }
 dd { margin: 0; font-size: 1.45rem; font-weight: 700; font-variant-numeric: tabular-nums; line-height: 1.2; }
+
+@media (max-width: 1400px) {
+  dd { font-size: 1.15rem; }
+}
 
 /* The towns stay side by side on a phone, since comparing them is the point. */
 @media (max-width: 640px) {
   header, dl { padding-inline: 0.5rem; }
   header p { font-size: 0.75rem; line-height: 1.25; }
   h2 { font-size: 1.05rem; }
-  dl { grid-template-columns: 1fr 1fr; }
-  dt { font-size: 0.66rem; }
-  dd { font-size: 1.15rem; }
+  dl { grid-template-columns: repeat(6, 1fr); }
+  dl div { grid-column: span 2; }
+  dl div:nth-child(n + 4) { grid-column: span 3; }
+  dt { font-size: 0.66rem; line-height: 1.2; }
   .town :global(.zoomable-buttons) { scale: 0.6; }
 }

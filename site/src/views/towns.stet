@@ -36,6 +36,7 @@ view TownCard(policy: Policy) {
     <dl>
       <div><dt>"Average score"</dt><dd>{@standing.score}</dd></div>
       <div><dt>"Poor or failed"</dt><dd>{@standing.bad_streets}</dd></div>
+      <div><dt>"Rough driving"</dt><dd>"{@standing.rough_driving}%"</dd></div>
       <div><dt>"Potholes opened"</dt><dd>{@standing.potholes.with_commas()}</dd></div>
       <div><dt>"Repair backlog"</dt><dd>{words.rough_dollars(@standing.backlog)}</dd></div>
     </dl>

@@ -8,8 +8,8 @@ test "each town shows its own figures for the year on the timeline" {
   tab = open_tab("/")
   tab.type("Year", "20")
   tab.type("Year", "10")
-  expect tab.texts(css(".town-upkeep dd")) == ["71", "5", "1,970", "$1.7M"]
-  expect tab.texts(css(".town-worst_first dd")) == ["40", "31", "3,397", "$9.4M"]
+  expect tab.texts(css(".town-upkeep dd")) == ["71", "5", "17%", "1,970", "$1.7M"]
+  expect tab.texts(css(".town-worst_first dd")) == ["40", "31", "62%", "3,397", "$9.4M"]
   expect tab.texts(css(".town-worst_first .grade-bar .grade-failed")) == ["23"]
   expect tab.count(css(".town-worst_first .street.grade-failed")) == 23
 }

@@ -1,35 +1,47 @@
 // Charts of how the two towns have fared, and of where their money went.
 import ../rules/figures
 import ../rules/plan { Policy }
-import ../rules/town { TownYear }
+import ../rules/town { Town, TownYear }
 import ../rules/treatment { Treatment }
 import ../state
 import ../words
-import ./chart { Chart, points_of, round_up, x_of, y_of }
+import ./chart { Chart, Unit, points_of, round_up, x_of, y_of }
 
 live years = state.session.run.years[..state.session.shown].list()
 
 pub view Trends() {
   <div class="trends">
-    <Scores/>
+    <Lines
+      class="scores"
+      title="Average street score"
+      label="Each town's average score, year by year"
+      lines={by_year(figures.average_score)}
+    />
+    <Lines
+      class="rough"
+      title="Rough driving"
+      label="Each town's share of driving on poor or failed streets, year by year"
+      lines={by_year(figures.rough_driving)}
+      unit={:percent}
+    />
     for policy in Policy.all { <Spending policy={policy}/> }
   </div>
 }
 
-fn scores(policy: Policy) -> List<Int> {
-  List.filled_by(
-    @years.size + 1,
-    passed => figures.average_score(state.session.run.town(policy, passed)),
-  )
+// A figure of each town's, for every year so far.
+fn by_year(figure: fn(Town) -> Int) -> List<List<Int>> {
+  Policy.all.map(policy => {
+    List.filled_by(@years.size + 1, passed => figure(state.session.run.town(policy, passed)))
+  })
 }
 
-view Scores() {
-  <section class="panel scores">
-    <h3>"Average street score"</h3>
-    <Chart label="Each town's average score, year by year" most={100}>
+view Lines(title: Str, label: Str, lines: [List<Int>], unit: Unit = :count, ...section) {
+  <section class="panel" ...>
+    <h3>{title}</h3>
+    <Chart label={label} most={100} unit={unit}>
       for policy in Policy.all {
-        values = scores(policy)
-        (x, y) = (x_of(F64(@years.size)), y_of(values[@years.size], 100))
+        values = lines[Int(policy)]
+        (x, y) = (x_of(F64(values.size - 1)), y_of(values[values.size - 1], 100))
         <g class="town-{policy.name}">
           <polyline points={points_of(values, 100)}/>
           <circle cx={x} cy={y} r="3.5"/>

@@ -15,6 +15,17 @@ test "each town's line runs from its first score to the one on its card" {
   }
 }
 
+test "rough driving is charted from 25% in each town to 33% and 86%" {
+  tab = open_tab("/")
+  tab.type("Year", "30")
+  expect tab.texts(css(".rough .value")) == ["0%", "50%", "100%"]
+  for (policy, end) in [("upkeep", "310.0,79.0"), ("worst_first", "310.0,22.8")] {
+    points = tab.attribute(css(".rough .town-{policy} polyline"), "points") else ""
+    expect points.split(' ').list().size == 31
+    expect points.starts_with("40.0,87.5 ") and points.ends_with(end)
+  }
+}
+
 test "a year's bar stacks its treatments, on an axis that both towns share" {
   tab = open_tab("/")
   tab.click("Next year")
