@@ -1,4 +1,4 @@
-.trends { grid-area: trends; display: grid; grid-template-columns: repeat(4, 1fr); gap: var(--gutter); }
+.trends { grid-area: trends; display: grid; grid-template-columns: 1fr 1fr; gap: var(--gutter); }
 .panel { display: grid; align-content: start; gap: 0.3rem; padding: 0.6rem 0.75rem; }
 h3 { font-size: 0.9rem; }
 h3 span { color: var(--town); }
@@ -14,15 +14,6 @@ li { display: flex; align-items: center; gap: 0.3rem; margin: 0; }
 li::before { content: ""; flex: none; width: 0.6rem; height: 0.6rem; border-radius: 2px; background: var(--grade); }
 .line::before { width: 1.2rem; height: 0; border-top: 3px solid var(--town); border-radius: 0; }
 .line.town-worst_first::before { border-top-style: dashed; }
-
-/* Four charts in a row are drawn small, so their axes need larger type. */
-@media (min-width: 1401px) {
-  .trends :global(svg text) { font-size: 13px; }
-}
-
-@media (max-width: 1400px) {
-  .trends { grid-template-columns: 1fr 1fr; }
-}
 
 @media (max-width: 640px) {
   .trends { grid-template-columns: 1fr; }
