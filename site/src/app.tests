@@ -20,6 +20,18 @@ test "every part of the page fits a phone" {
   }
 }
 
+test "with both choices on, the hearing, the list and the report still fit a phone" {
+  set_time_limit(120s)
+  tab = open_tab("/?run=7" + "-400000tw10".repeat(30))
+  tab.resize(360, 740)
+  tab.click("Who's next")
+  for (year, panel) in [("30", ".verdict"), ("10", ".hearing")] {
+    tab.type("Year", year)
+    expect not tab.overflows_horizontally(css("html"))
+      and not tab.overflows_horizontally(css(panel))
+  }
+}
+
 test "a click on a map opens a street, but dragging a zoomed map doesn't" {
   set_time_limit(120s)
   tab = open_tab("/")

@@ -1,6 +1,6 @@
 // The figures that sum up a town, and a run.
 import ./conditions { Winter }
-import ./layout { listed_weight }
+import ./layout { Class, listed_weight }
 import ./pavement { Grade }
 import ./plan { Policy }
 import ./run { Run, books_balance }
@@ -13,6 +13,10 @@ pub fn average_score(town: Town) -> Int {
   size = town.streets.sum(street => street.layout.lane_feet)
   if size == 0 { return 0 }
   (town.streets.sum(street => street.pavement.score() * street.layout.lane_feet) + size / 2) / size
+}
+
+pub fn average_score_of(town: Town, class: Class) -> Int {
+  average_score(Town { streets: town.streets.filter(street => street.layout.class == class) })
 }
 
 pub fn count_graded(town: Town, grade: Grade) -> Int {

@@ -14,6 +14,11 @@ test "a large street counts for more in the average" {
   expect average_score(Town { streets: [] }) == 0
 }
 
+test "each kind of street has an average of its own" {
+  town = Town { streets: hamlet.streets + [waiting_street(:arterial, 600, 0)] }
+  expect Class.all.map(class => average_score_of(town, class)) == [44, 0, 76]
+}
+
 test "the backlog is the cost of the poor and the failed streets" {
   expect count_bad(hamlet) == 2
   expect backlog(hamlet) == 4000 * 105 + 1000 * 42

@@ -1,4 +1,5 @@
 // What can be said of a run once it's over, including what might have been.
+import ./choices { Choices }
 import ./figures { average_score }
 import ./layout { StreetId }
 import ./run { Decision, Run, budget_step, most_budget }
@@ -7,8 +8,20 @@ import ./town { Given, TownYear }
 // Grants that the money didn't cover aren't counted.
 pub fn count_grants(run: Run) -> Int { run.years.sum(year => year.upkeep.plan.granted.size) }
 
-// The same years, with the same budgets, if every request had been turned down.
+// The same years, with the same budgets and choices, if every request had been turned down.
 pub fn without_grants(run: Run) -> Run {
+  var other = Run(run.seed, run.start)
+  for year in run.years { other.advance(Decision { ..year.decision, granted: [] }) }
+
+  other
+}
+
+pub fn has_any_choice(run: Run) -> Bool {
+  run.years.any(year => year.decision.choices != Choices {})
+}
+
+// The same years, with the same budgets, but with neither choice and no grants.
+pub fn with_budgets_alone(run: Run) -> Run {
   var other = Run(run.seed, run.start)
   for year in run.years { other.advance(Decision { budget: year.decision.budget }) }
 

@@ -17,6 +17,15 @@ test "only the grants that were paid are counted, and taking them away keeps the
   expect without_grants(run) == play([Decision { budget: 1000 }, Decision { budget: 110_000 }])
 }
 
+test "taking the grants away keeps each year's choices, and the budgets alone have neither" {
+  choices = each(Choices { counts_traffic: true }, Choices { promise: :twenty })
+  last = Decision { budget: 1000 }
+  run = play([Decision { budget: 110_000, granted: [1], choices }, last])
+  expect without_grants(run) == play([Decision { budget: 110_000, choices }, last])
+  expect with_budgets_alone(run) == play([Decision { budget: 110_000 }, last])
+  expect has_any_choice(run) and not has_any_choice(with_budgets_alone(run))
+}
+
 test "the budget to match is the first that's enough" {
   run = play([Decision { budget: 0 }])
   expect budget_to_match(run, 1) == 0

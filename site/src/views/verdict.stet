@@ -1,11 +1,14 @@
 // The report that takes the hearing's place after the last year.
 import ../map/atlas { blocks }
-import ../rules/figures { Standing, standing }
+import ../rules/figures { Standing, average_score_of, standing }
 import ../rules/hindsight
+import ../rules/layout { Class }
 import ../rules/plan { Policy }
-import ../rules/run { last_year }
+import ../rules/run { Run, last_year }
 import ../state
 import ../words
+import ./chart { Unit }
+import ./comparison { Comparison, Pair }
 
 pub view Verdict() {
   live ours = standing(state.session.run, :upkeep, state.session.shown)
@@ -22,8 +25,27 @@ pub view Verdict() {
     <Bars
       title="Repair backlog left behind"
       values={[@ours.backlog, @theirs.backlog]}
-      is_money={true}
+      unit={:dollars}
     />
+    <Bars
+      title="Rough driving"
+      values={[@ours.rough_driving, @theirs.rough_driving]}
+      unit={:percent}
+    />
+    <Comparison
+      class="kinds"
+      title="Average score by kind"
+      heads={(words.town_name(:upkeep), words.town_name(:worst_first))}
+      pairs={Class.all.map(class => scores_of(class))}
+    />
+    if hindsight.has_any_choice(state.session.run) {
+      <Comparison
+        class="choices"
+        title="Sealbury, on the same budgets"
+        heads={("As you ran it", "Neither choice, no grants")}
+        pairs={cost_of_choices(state.session.run)}
+      />
+    }
     <ul>
       if @ours.score > @theirs.score { <li>{catching_up(@ours, @given)}</li> }
       <li>{grants(@ours)}</li>
@@ -42,7 +64,7 @@ pub view Verdict() {
 }
 
 // `values` has a figure for each town.
-view Bars(title: Str, values: [Int], is_money: Bool = false) {
+view Bars(title: Str, values: [Int], unit: Unit = :count) {
   live most = max(values.max() else 0, 1)
 
   <section>
@@ -52,12 +74,29 @@ view Bars(title: Str, values: [Int], is_money: Bool = false) {
       <p class="bar town-{policy.name}">
         {words.town_name(policy)}
         <span><span style.width="{100 * amount / @most}%"></span></span>
-        <b>
-          {if is_money { words.rough_dollars(amount) } else { amount.with_commas() }}
-        </b>
+        <b>{unit.write(amount)}</b>
       </p>
     }
   </section>
+}
+
+fn scores_of(class: Class) -> Pair {
+  scores = Policy.all.map(policy => average_score_of(state.session.town(policy), class))
+  Pair { name: "{class.label}s", first: "{scores[0]}", second: "{scores[1]}" }
+}
+
+fn cost_of_choices(run: Run) -> List<Pair> {
+  (chosen, plain) = (results_of(run), results_of(hindsight.with_budgets_alone(run)))
+  [
+    Pair { name: "Average score", first: chosen.0, second: plain.0 },
+    Pair { name: "Rough driving", first: chosen.1, second: plain.1 },
+    Pair { name: "Most years that a street was poor or failed", first: chosen.2, second: plain.2 },
+  ]
+}
+
+fn results_of(run: Run) -> (Text, Text, Text) {
+  ours = standing(run, :upkeep, run.years.size)
+  ("{ours.score}", "{ours.rough_driving}%", "{hindsight.longest_wait(run)?.years else 0}")
 }
 
 fn headline(lead: Int) -> Text {

@@ -1,15 +1,22 @@
-import test_tabs { css, open_tab }
+import test_tabs { BrowserTab, css, open_tab }
 import ../map/atlas
 import ../rules/run { Decision, Run }
 
 with test_tabs
+
+fn rows(tab: BrowserTab, table: Str) -> List<Text> {
+  tab.texts(css(".verdict .{table} td")).chunks(3).map(cells => cells.join(" "))
+}
 
 test "the final report compares the towns" {
   tab = open_tab("/")
   tab.type("Year", "30")
   expect tab.texts(css(".verdict header > *"))
     == ["After thirty years, and $12,000,000 each", "Sealbury ends 36 points ahead"]
-  expect tab.texts(css(".verdict b")) == ["67", "31", "5,487", "18,876", "$3.2M", "$11.7M"]
+  expect tab.texts(css(".verdict b"))
+    == ["67", "31", "5,487", "18,876", "$3.2M", "$11.7M", "33%", "86%"]
+  expect rows(tab, "kinds") == ["Side streets 79 59", "Through streets 79 25", "Main roads 39 0"]
+  expect tab.count(css(".choices")) == 0
   expect tab.texts(css(".verdict li")) == [
     "To match that score, Worstead would have needed about $875,000 a year. You averaged $400,000.",
     "No request jumped the line.",
@@ -27,6 +34,46 @@ test "the final report says what would have happened without the grants" {
   expect tab.texts(css(".verdict li"))[1].starts_with(
     "You granted 1 request. With none, Sealbury would have scored 67 and had 5,487 potholes"
   )
+}
+
+const most_years = "Most years that a street was poor or failed"
+
+test "the report shows what counting traffic bought, and what it cost" {
+  tab = open_tab("/")
+  tab.click("Count traffic")
+  tab.type("Year", "30")
+  expect tab.texts(css(".verdict b"))[6..] == ["13%", "86%"]
+  expect rows(tab, "kinds") == ["Side streets 45 59", "Through streets 77 25", "Main roads 73 0"]
+  expect tab.texts(css(".kinds th"))[1..] == ["Sealbury", "Worstead"]
+  expect rows(tab, "choices")
+    == ["Average score 63 67", "Rough driving 13% 33%", "{most_years} 30 30"]
+  expect tab.texts(css(".choices th"))[1..] == ["As you ran it", "Neither choice, no grants"]
+}
+
+test "the report shows what a promise bought, and what it cost" {
+  (promise, score, rough, years, street) =
+    each((10, 47, 43, 16, "500 Depot Ave"), (15, 61, 36, 19, "700 Main St"))
+  tab = open_tab("/")
+  tab.click("{promise} years")
+  tab.type("Year", "30")
+  expect rows(tab, "choices")
+    == ["Average score {score} 67", "Rough driving {rough}% 33%", "{most_years} {years} 30"]
+  expect tab.has_text(
+    css(".verdict ul"),
+    "{street} was poor or failed for {years} of the 30 years.",
+  )
+}
+
+test "the comparison without grants keeps her choices, and the other drops both" {
+  tab = open_tab("/?run=7-400000t.2" + "-400000t".repeat(29))
+  expect tab.has_text(css(".verdict ul"), "With none, Sealbury would have scored 63 and")
+  expect tab.texts(css(".choices td:last-child")) == ["67", "33%", "30"]
+}
+
+test "a choice that was on for one year is compared too" {
+  tab = open_tab("/?run=7-400000w20" + "-400000".repeat(29))
+  expect rows(tab, "choices")
+    == ["Average score 67 67", "Rough driving 33% 33%", "{most_years} 30 30"]
 }
 
 test "with no money at all, the towns end level" {
