@@ -99,5 +99,9 @@ pub fn wait(years: Int, choices: Choices) -> Text {
 // The figure that Sealbury ranks a job by, with its working if traffic counts.
 pub fn value(job: Job, choices: Choices) -> Text {
   figure = choices.value_of(job).with_commas()
-  if choices.counts_traffic { "{job.days_per_dollar()} × {job.class.weight} = {figure}" } else { figure }
+  if choices.counts_traffic {
+    "{job.days_per_dollar()} × {job.class.weight} = {figure}"
+  } else {
+    figure
+  }
 }

@@ -11,9 +11,9 @@ pub const feet_per_mile = 5280
 // `wear` is the life that traffic takes each year, before the town has grown. `weight` is how many
 // times as much traffic a lane carries as a side street's does.
 pub table Class | label: Str       | lanes: Int | wear: Int | weight: Int {
-  local         | "Side street"    | 2          | 20 | 1
-  collector     | "Through street" | 2          | 25 | 3
-  arterial      | "Main road"      | 3          | 30 | 6
+  local         | "Side street"    | 2          | 20        | 1
+  collector     | "Through street" | 2          | 25        | 3
+  arterial      | "Main road"      | 3          | 30        | 6
 }
 
 // The standard that the weights are held to. Only claims use it.

@@ -53,9 +53,7 @@ pub view Chart(label: Str, most: Int, unit: Unit = :count, children: view()) {
       value = most * halves / 2
       y = y_of(value, most)
       <line x1={left} x2={right} y1={y} y2={y}/>
-      <text class="value" x={left - 5.0} y={y}>
-        {unit.write(value)}
-      </text>
+      <text class="value" x={left - 5.0} y={y}>{unit.write(value)}</text>
     }
     for year in 0..=last_year by 10 {
       <text class="year" x={x_of(F64(year))} y={height - 4}>{year}</text>

@@ -38,7 +38,12 @@ pub view LineUp() {
   var policy = Policy.upkeep
   live town = state.session.town(@policy)
   live plan = state.session.proposal(@policy)
-  live value_label = if @plan.choices.counts_traffic { "Days per dollar × traffic" } else { "Days per dollar" }
+  live value_label = if @plan.choices.counts_traffic {
+    "Days per dollar × traffic"
+  } else {
+    "Days per dollar"
+  }
+
   live columns = [
     column("place", "Place", numeric: true),
     column("name", "Street"),
@@ -50,8 +55,7 @@ pub view LineUp() {
     column("value", @value_label, numeric: true, also_shows: ["value_text"]),
     column("status", "Status"),
   ]
-  live table =
-    data_table.table(rows_of(@town, @plan), row => row.name, @columns)
+  live table = data_table.table(rows_of(@town, @plan), row => row.name, @columns)
 
   <p class="muted">
     "Each town works down its list until the next job costs more than it has left, and saves the "
@@ -75,7 +79,9 @@ pub view LineUp() {
       match field {
         "name" => <StreetLink id={row.id}/>
         "score" => "{row.score_text}"
-        "wait" => <span class.badge={row.is_overdue} class.warning={row.is_overdue}>{row.wait_text}</span>
+        "wait" => <span class.badge={row.is_overdue} class.warning={row.is_overdue}>
+          {row.wait_text}
+        </span>
         "cost" => "{row.cost_text}"
         "years" => "{row.years_text}"
         "value" => "{row.value_text}"
