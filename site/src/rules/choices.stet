@@ -12,7 +12,8 @@ pub table Promise | years: Int {
 // Both start off.
 pub data Choices { counts_traffic: Bool = false, promise: Promise? = none }
 
-// The wait that each promise is held to. Only claims use it, so a slip in the table can't change it.
+// The wait that each promise is held to. Only claims use it, so a slip in the table can't change
+// it.
 spec fn promised_years(promise: Promise) -> Int {
   match promise {
     :five => 5
@@ -28,9 +29,13 @@ pub fn Choices.is_overdue(self, wait: Int) -> Bool {
   @promise is some(promise) and wait >= promise.years
 }
 
-// The figure that Sealbury ranks a job by.
+// The standard for the figure that Sealbury ranks a job by.
+pub spec fn Choices.listed_value(self, job: Job) -> Int {
+  job.days_per_dollar() * (if @counts_traffic { listed_weight(job.class) } else { 1 })
+}
+
 pub fn Choices.value_of(self, job: Job) -> Int {
-  claim result == job.days_per_dollar() * (if @counts_traffic { listed_weight(job.class) } else { 1 })
+  claim result == @listed_value(job)
 
   if @counts_traffic { job.days_per_dollar() * job.class.weight } else { job.days_per_dollar() }
 }

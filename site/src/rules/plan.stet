@@ -77,7 +77,7 @@ spec fn Policy.allows(self, first: Job, second: Job, choices: Choices) -> Bool {
   is_overdue = choices.is_overdue(first.wait)
   if is_overdue != choices.is_overdue(second.wait) { return is_overdue }
   if is_overdue and first.wait != second.wait { return first.wait > second.wait }
-  choices.value_of(first) >= choices.value_of(second)
+  choices.listed_value(first) >= choices.listed_value(second)
 }
 
 // The whole order: grants first, and then the policy's. Of two equal jobs, the street that has gone
@@ -253,6 +253,12 @@ fn pay_in_order(queue: [Job], available: Dollars) -> (Size, Dollars) {
 
 spec fn cost_of(granted: [StreetId], jobs: [Job]) -> Int {
   jobs.sum(job => if granted.has(job.street) { job.listed_cost() } else { 0 })
+}
+
+// With both choices off, only days per dollar decide, as they did before there were any choices.
+pub proof fn no_choice_is_no_change(first: Job, second: Job) {
+  claim Policy.upkeep.allows(first, second, Choices {})
+    == (first.days_per_dollar() >= second.days_per_dollar())
 }
 
 // The two lists differ in nothing but their streets' true states.

@@ -2,8 +2,10 @@
 import ./choices { Choices }
 import ./conditions { Seed, YearNumber, conditions_for }
 import ./layout { StreetId }
-import ./plan { Policy }
-import ./town { Given, Town, TownYear }
+import ./plan { Plan, Policy }
+import ./town { Given, Town, TownYear, runs_by_the_inspections }
+
+part proofs/run
 
 pub const last_year = 30
 pub const most_budget = 1_200_000
@@ -121,4 +123,36 @@ pub proof fn inspections_keep_up(run: Run, policy: Policy, years: Int) {
   claim is_up_to_date(run.town(policy, years), years)
 
   if years > 0 { inspections_keep_up(run, policy, years - 1) }
+}
+
+// Apart from grants, Sealbury never pays for a street that isn't overdue while an overdue one goes
+// unpaid. `plan` is any that a hearing shows after this many years, or the one that's run.
+pub proof fn overdue_streets_come_first(run: Run, years: Int, plan: Plan) {
+  require 0 <= years <= run.years.size and is_up_to_date(run.start, 0)
+  require every street in run.start.streets { street.wait == 0 }
+  require plan.is_for(run.town(:upkeep, years).streets) and plan.is_ranked_by(:upkeep)
+
+  spec streets = run.town(:upkeep, years).streets
+  claim every job in plan.funded() {
+    plan.granted.has(job.street)
+      or plan.choices.is_overdue(streets[job.street].wait)
+      or every id, street in streets {
+        not plan.choices.is_overdue(street.wait) or plan.funded().any(paid => paid.street == id)
+      }
+  }
+
+  only_bad_streets_wait(run, years)
+}
+
+// Nothing that the director decides reaches Worstead but the budget. Two runs that are given the
+// same years have the same Worstead, down to each plan and each street.
+pub proof fn worstead_ignores_her_choices(run: Run, other: Run, years: Int) {
+  require 0 <= years <= min(run.years.size, other.years.size) and run.start == other.start
+  require every at in 0..years { run.years[at].given() == other.years[at].given() }
+  claim every at in 0..years { run.years[at].worst_first == other.years[at].worst_first }
+
+  if years > 0 {
+    worstead_ignores_her_choices(run, other, years - 1)
+    same_year_in_worstead(run.years[years - 1], other.years[years - 1])
+  }
 }
