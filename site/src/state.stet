@@ -57,9 +57,10 @@ pub fn set_budget(budget: Budget) {
   @session.set_budget(budget)
 }
 
+// Pressing the promise that's already made changes nothing, so it mustn't confirm a held change.
 pub fn set_choices(choices: Choices) {
   pause()
-  @session.set_choices(choices)
+  if choices != @session.decision().choices { @session.set_choices(choices) }
 }
 
 pub fn set_granted(street: StreetId, is_granted: Bool) {

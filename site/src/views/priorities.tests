@@ -89,6 +89,19 @@ test "the choices are part of a year's decision, when it's taken back, replaced 
   }
 }
 
+test "pressing the promise that's already made doesn't confirm a change that's held" {
+  tab = open_tab("/?run=7-400000-400000-400000")
+  tab.type("Year", "1")
+  tab.click("10 years")
+  for key in ["b", "n"] { tab.press(key) }
+
+  tab.click("10 years")
+  expect tab.is_disabled("Next year")
+  tab.click("15 years")
+  tab.click("Next year")
+  expect tab.address() == "/?run=7-400000-400000w15"
+}
+
 test "an old link opens with both choices off" {
   tab = open_tab("/?run=7-400000-325000.2")
   expect tab.texts(css(".clock")) == ["Year 2 of 30"] and chosen(tab) == (false, "No promise")
