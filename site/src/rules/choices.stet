@@ -12,8 +12,7 @@ pub table Promise | years: Int {
 // Both start off.
 pub data Choices { counts_traffic: Bool = false, promise: Promise? = none }
 
-// The wait that each promise is held to. Only claims use it, so a slip in the table can't change
-// it.
+// The standard that the table is held to. Only claims use it.
 spec fn promised_years(promise: Promise) -> Int {
   match promise {
     :five => 5

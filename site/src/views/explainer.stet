@@ -106,8 +106,8 @@ view Assumptions() {
       </li>
       <li>"Money that isn't spent is saved, and nothing is borrowed."</li>
       <li>
-        "Rough driving is the share of driving that's on poor or failed streets. A side street's lane "
-        "carries 200 vehicles a day, a through street's 600 and a main road's 1,200."
+        "Rough driving is the share of driving that's on poor or failed streets. A side street's "
+        "lane carries 200 vehicles a day, a through street's 600 and a main road's 1,200."
       </li>
       <li>"A mile-year is one more year of life for a mile of one lane."</li>
       <li>

@@ -26,8 +26,8 @@ test "the answer says where the director's choices overrule it" with test_tabs {
   tab.click("15 years")
   expect tab.texts(css(".caveat")) == [
     "That's between streets of one kind. Sealbury counts traffic, so it multiplies days per dollar "
-      + "by 3 on a through street and 6 on a main road. So a busy road's repair can come ahead of a "
-      + "side street's seal.",
+      + "by 3 on a through street and 6 on a main road. So a busy road's repair can come ahead of "
+      + "a side street's seal.",
     "Sealbury has promised a longest wait of 15 years, so overdue streets come next after any "
       + "grants, longest wait first. Even a seal waits until they're all paid for.",
   ]

@@ -59,8 +59,8 @@ pub view LineUp() {
 
   <p class="muted">
     "Each town works down its list until the next job costs more than it has left, and saves the "
-    "rest. Worstead ranks by the last inspection's score, and Sealbury by days per dollar, which is "
-    "how much longer one dollar keeps one foot of one lane going. "
+    "rest. Worstead ranks by the last inspection's score, and Sealbury by days per dollar, which "
+    "is how much longer one dollar keeps one foot of one lane going. "
     "A wait is the years that a street has been on file as poor or failed since its last work."
     if @plan.choices.counts_traffic { " {words.traffic_rule}" }
     if @plan.choices.promise is some(promise) { " {words.promise_rule(promise)}" }
