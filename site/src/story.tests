@@ -122,12 +122,12 @@ test "neither choice changes anything in Worstead" (seed: Seed, hearings: Hearin
 }
 
 // Each year has another budget, and two years in three grant every request.
-fn spending_in_a_busy_run(seed: Seed) -> List<Int> {
+fn spending_in_a_busy_run(seed: Seed, choices: Choices = Choices {}) -> List<Int> {
   var run = Run(seed, atlas.starting_town)
   for passed in 0..30 {
     asking = requests_after(run, passed).map(request => request.street)
     budget = (seed + passed * 7) % 29 * 25_000
-    run.advance(Decision { budget, granted: if passed % 3 == 0 { [] } else { asking } })
+    run.advance(Decision { budget, granted: if passed % 3 == 0 { [] } else { asking }, choices })
   }
 
   // Weighing a job by its year and its street tells apart two runs with the same total.
@@ -144,3 +144,13 @@ test spending_in_a_busy_run {
   620_765 => [4_300_859_298, 2_847_640_110]
   999_999 => [4_675_354_790, 2_677_369_380]
 }
+
+// And these before Sealbury could seal with what's left.
+expect spending_in_a_busy_run(7, choices: Choices { counts_traffic: true })
+  == [4_648_259_739, 2_331_349_020]
+
+expect spending_in_a_busy_run(41, choices: Choices { promise: :ten })
+  == [4_995_186_895, 2_595_083_610]
+
+expect spending_in_a_busy_run(999_999, choices: Choices { counts_traffic: true, promise: :twenty })
+  == [4_917_273_594, 2_677_369_380]
