@@ -31,7 +31,7 @@ test "on the largest budget, the policy makes little difference" (seed: Seed) {
   expect lead_on_largest_budget(seed).abs() <= 11
 }
 
-// A hearing has a budget, a yes or a no to all of its requests, and the two choices.
+// A hearing has a budget, a yes or a no to all of its requests, and the three choices.
 fn play(seed: Seed, hearings: [(Budget, Bool, Choices)]) -> Run {
   var run = Run(seed, atlas.starting_town)
   for (budget, says_yes, choices) in hearings {
@@ -114,7 +114,31 @@ test "an auditor who counts the waits finds Sealbury's work in order" (
   }
 }
 
-test "neither choice changes anything in Worstead" (seed: Seed, hearings: Hearings) {
+test "an auditor who goes down Sealbury's list pays for the same jobs" (
+  seed: Seed,
+  hearings: Hearings,
+) {
+  for year in play(seed, thirty_of(hearings)).years {
+    (plan, choices) = (year.upkeep.plan, year.decision.choices)
+    var left = year.decision.budget + year.upkeep.before.savings
+    var paid = List<Int>(), has_skipped = false
+    for job in plan.queue {
+      (name, price) = price_list(job.score)
+      if price * job.lane_feet <= left and (name == "seal" or not has_skipped) {
+        paid.push(job.street)
+        left -= price * job.lane_feet
+      } else if choices.seals_with_rest and job.wait < (choices.promise?.years else 99) {
+        has_skipped = true
+      } else {
+        break
+      }
+    }
+
+    expect plan.funded().map(job => job.street) == paid and year.upkeep.after.savings == left
+  }
+}
+
+test "no choice changes anything in Worstead" (seed: Seed, hearings: Hearings) {
   chosen = thirty_of(hearings)
   plain = chosen.map(((budget, _, _)) => (budget, false, Choices {}))
   expect play(seed, chosen).years.map(year => year.worst_first)

@@ -1,4 +1,5 @@
-// The two choices that change the order of Sealbury's work: counting traffic, and a longest wait.
+// The director's choices about Sealbury's work. Counting traffic and a longest wait change its
+// order, and sealing with what's left changes where the money stops.
 import ./job { Job }
 import ./layout { listed_weight }
 
@@ -9,8 +10,12 @@ pub table Promise | years: Int {
   twenty          | 20
 }
 
-// Both start off.
-pub data Choices { counts_traffic: Bool = false, promise: Promise? = none }
+// All three start off.
+pub data Choices {
+  counts_traffic: Bool = false,
+  promise: Promise? = none,
+  seals_with_rest: Bool = false,
+}
 
 // The standard that the table is held to. Only claims use it.
 spec fn promised_years(promise: Promise) -> Int {

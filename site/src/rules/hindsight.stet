@@ -20,7 +20,7 @@ pub fn has_any_choice(run: Run) -> Bool {
   run.years.any(year => year.decision.choices != Choices {})
 }
 
-// The same years, with the same budgets, but with neither choice and no grants.
+// The same years, with the same budgets, but with every choice off and no grants.
 pub fn with_budgets_alone(run: Run) -> Run {
   var other = Run(run.seed, run.start)
   for year in run.years { other.advance(Decision { budget: year.decision.budget }) }

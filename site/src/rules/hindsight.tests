@@ -17,8 +17,12 @@ test "only the grants that were paid are counted, and taking them away keeps the
   expect without_grants(run) == play([Decision { budget: 1000 }, Decision { budget: 110_000 }])
 }
 
-test "taking the grants away keeps each year's choices, and the budgets alone have neither" {
-  choices = each(Choices { counts_traffic: true }, Choices { promise: :twenty })
+test "taking the grants away keeps each year's choices, and the budgets alone have none" {
+  choices = each(
+    Choices { counts_traffic: true },
+    Choices { promise: :twenty },
+    Choices { seals_with_rest: true },
+  )
   last = Decision { budget: 1000 }
   run = play([Decision { budget: 110_000, granted: [1], choices }, last])
   expect without_grants(run) == play([Decision { budget: 110_000, choices }, last])

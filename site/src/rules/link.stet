@@ -2,7 +2,8 @@
 // played again from those, so that no link can put a town in a state that breaks its rules.
 //
 // "7-400000.2.33-300000" is seed 7, a year with two streets granted, and a year with a cut. A
-// year's choices follow its budget, so "400000tw10.2" counts traffic and promises ten years.
+// year's choices follow its budget, so "400000tsw10.2" counts traffic, seals with what's left and
+// promises ten years.
 import ./choices { Choices, Promise }
 import ./conditions { Seed }
 import ./requests { requests_after }
@@ -14,6 +15,7 @@ pub fn write(run: Run) -> Text {
   for year in run.years {
     text.add("-{year.decision.budget}")
     if year.decision.choices.counts_traffic { text.add("t") }
+    if year.decision.choices.seals_with_rest { text.add("s") }
     if year.decision.choices.promise is some(promise) { text.add("w{promise.years}") }
     for street in year.decision.granted { text.add(".{street}") }
   }
@@ -40,9 +42,14 @@ fn read_decision(text: Str) -> Decision? {
   var granted = List<Int>()
   for street in parts[1..] { granted.push(try street.to_int()) }
 
-  (funding, wait) = parts[0].cut('w')
+  (switches, wait) = parts[0].cut('w')
+  funding = switches.strip_suffix("s") else switches
   budget = funding.strip_suffix("t") else funding
-  var choices = Choices { counts_traffic: funding.ends_with("t") }
+  var choices = Choices {
+    counts_traffic: funding.ends_with("t"),
+    seals_with_rest: switches.ends_with("s"),
+  }
+
   if wait is some(years) {
     choices.promise = try Promise.all.first_where(promise => "{promise.years}" == years)
   }

@@ -9,7 +9,7 @@ test "a link has the seed, and each year's budget and grants" {
     == [Decision { budget: 150_000, granted: [2, 0] }, Decision { budget: 0 }]
 }
 
-test "a link has each year's choices, and a year that names none has both off" {
+test "a link has each year's choices, and a year that names none has them all off" {
   text = "12-150000tw10.2-0t-0w5-0"
   run = read_run(text, hamlet) else panic("it's a good link")
   expect run.years.map(year => year.decision) == [
@@ -23,6 +23,18 @@ test "a link has each year's choices, and a year that names none has both off" {
     Decision { budget: 0 },
   ]
   expect write(run) == text
+}
+
+test "a link says which years sealed with what's left" {
+  text = "12-150000tsw10.2-0s-0t"
+  run = read_run(text, hamlet) else panic("it's a good link")
+  expect run.years.map(year => year.decision.choices) == [
+    Choices { counts_traffic: true, promise: :ten, seals_with_rest: true },
+    Choices { seals_with_rest: true },
+    Choices { counts_traffic: true },
+  ]
+  expect write(run) == text
+  expect read_run(each("7-s", "7s", "7-5ss", "7-5st", "7-5w5s", "7-5.0s"), hamlet) is none
 }
 
 test "a link can't make a choice that a hearing doesn't offer" {

@@ -10,23 +10,29 @@ part proofs/plan
 pub type Dollars = Int where it >= 0
 pub type Policy = upkeep | worst_first
 
-// The first `funded_count` jobs of the queue are paid for. `granted` has the requests that were
-// moved to its front, and `choices` has the director's other say in its order.
+// `paid` has the first `reach` jobs of the queue, and then any seals that are paid from what's
+// left. `granted` has the requests that were moved to the queue's front, and `choices` has the
+// director's other say in it.
 pub type Plan {
   pub readonly queue: List<Job>,
-  pub readonly funded_count: Size,
+  pub readonly reach: Size,
+  paid: List<Job>,
   pub readonly granted: List<StreetId>,
   pub readonly choices: Choices,
   pub readonly available: Dollars,
   pub readonly spent: Dollars,
 }
-  claim @funded_count <= @queue.size
-  claim @spent == total_cost(@queue[..@funded_count]) and @spent <= @available
-  // Money is only put by when the next job costs more than what's left.
-  claim @funded_count == @queue.size or @spent + @queue[@funded_count].listed_cost() > @available
+  claim @reach <= @queue.size
+  claim @spent == total_cost(@paid) and @spent <= @available
+  // The town pays down its queue until the next job costs more than what's left.
+  claim @reach == @queue.size
+    or total_cost(@queue[..@reach]) + @queue[@reach].listed_cost() > @available
+  claim @paid
+    == @queue[..@reach]
+      + late_seals(@queue[@reach..], @available - total_cost(@queue[..@reach]), @choices)
   // The grants head the queue, and each of them is paid.
   claim grants_lead(@queue, @granted)
-  claim every id in @granted { @queue[..@funded_count].any(job => job.street == id) }
+  claim every id in @granted { @queue[..@reach].any(job => job.street == id) }
 
 pub spec fn total_cost(jobs: [Job]) -> Int { jobs.sum(job => job.listed_cost()) }
 
@@ -38,13 +44,30 @@ spec fn grants_lead(queue: [Job], granted: [StreetId]) -> Bool {
   }
 }
 
-pub fn Plan.funded(self) -> [Job] {
-  claim result.size == @funded_count and result.is_prefix_of(@queue)
-
-  @queue[..@funded_count]
+// The seals that `left` pays for, among the jobs that the money didn't reach in their turn. There
+// are none while one of those jobs is overdue, since the town has promised to save for it.
+spec fn late_seals(unreached: [Job], left: Int, choices: Choices) -> [Job] {
+  if not choices.seals_with_rest or unreached.any(job => choices.is_overdue(job.wait)) { return [] }
+  seals_covered(unreached, left)
 }
 
-pub fn Plan.waiting(self) -> [Job] { @queue[@funded_count..] }
+// Each seal is paid for, in order, if the money covers it as well as those that were paid before
+// it.
+spec fn seals_covered(jobs: [Job], money: Int) -> [Job] {
+  job = jobs.last() else return []
+  earlier = seals_covered(jobs[..jobs.size - 1], money)
+  fits = job.treatment == :seal and job.listed_cost() <= money - total_cost(earlier)
+  if fits { earlier + [job] } else { earlier }
+}
+
+pub fn Plan.funded(self) -> [Job] { @paid }
+
+// The funded seals that come after a job that was too dear.
+pub fn Plan.paid_from_rest(self) -> [Job] { @paid[@reach..] }
+
+pub fn Plan.is_saving_for_overdue(self) -> Bool {
+  @queue[@reach..].any(job => @choices.is_overdue(job.wait))
+}
 
 pub fn Plan.left_over(self) -> Dollars {
   claim result + total_cost(@funded()) == @available
@@ -159,8 +182,8 @@ pub spec fn Plan.is_right_for(
     and @hears(asked, streets)
 }
 
-// The town never skips a job to reach a cheaper one. It saves up instead, or a main road's rebuild
-// could be passed over for ever.
+// Unless it seals with what's left, the town never skips a job to reach a cheaper one. It saves up
+// instead, or a main road's rebuild could be passed over for ever.
 pub fn Plan.new(
   streets: [Street],
   policy: Policy,
@@ -188,15 +211,16 @@ pub fn Plan.new(
   queue.sort_by(
     job => (not granted.has(job.street), policy.rank(job, choices), -job.idle_years, job.street)
   )
-  (funded_count, spent) = pay_in_order(queue, available)
-  proof grants_are_reached(queue, granted, funded_count, available)
-  prove every at in 0..funded_count {
+  (reach, spent_in_turn) = pay_in_order(queue, available)
+  proof grants_are_reached(queue, granted, reach, available)
+  prove every at in 0..reach {
     granted.has(queue[at].street) or not asked.has(queue[at].street)
   } by {
-    paid_after_the_grants(queue, granted, funded_count, at)
+    paid_after_the_grants(queue, granted, reach, at)
   }
 
-  Plan { queue, funded_count, granted, choices, available, spent }
+  paid = queue[..reach] + seal_with(available - spent_in_turn, queue[reach..], choices)
+  Plan { queue, reach, paid, granted, choices, available, spent: paid.sum(job => job.cost()) }
 }
 
 // A wait only counts once it's overdue, and then it counts for more than any value.
@@ -251,11 +275,25 @@ fn pay_in_order(queue: [Job], available: Dollars) -> (Size, Dollars) {
   (queue.size, spent)
 }
 
+fn seal_with(rest: Dollars, unreached: [Job], choices: Choices) -> List<Job> {
+  claim result == late_seals(unreached, rest, choices)
+
+  if not choices.seals_with_rest or unreached.any(job => choices.is_overdue(job.wait)) { return [] }
+  var seals = List<Job>(), left: Int = rest
+  for job in unreached {
+    if job.treatment != :seal or job.cost() > left { continue }
+    seals.push(job)
+    left -= job.cost()
+  }
+
+  seals
+}
+
 spec fn cost_of(granted: [StreetId], jobs: [Job]) -> Int {
   jobs.sum(job => if granted.has(job.street) { job.listed_cost() } else { 0 })
 }
 
-// With both choices off, only days per dollar decide, as they did before there were any choices.
+// With every choice off, only days per dollar decide, as they did before there were any choices.
 pub proof fn no_choice_is_no_change(first: Job, second: Job) {
   claim Policy.upkeep.allows(first, second, Choices {})
     == (first.days_per_dollar() >= second.days_per_dollar())

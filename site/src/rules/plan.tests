@@ -1,3 +1,4 @@
+import ./choices { Promise }
 import ./pavement { Life, Pavement }
 import ./samples { side_street, waiting_street }
 
@@ -110,7 +111,54 @@ test "the town saves for an overdue street, and the cheaper work behind it waits
   expect funded_streets(Plan(waiting, :upkeep, 209_999, [], choices: choices)) == [3]
 }
 
-test "neither choice moves a street in a worst-first list" (choices: Choices) {
+test "no choice moves a street in a worst-first list" (choices: Choices) {
   expect Plan(waiting, :worst_first, 0, [], choices: choices).queue.map(job => job.street)
     == [2, 3, 4, 1, 0]
+}
+
+// With traffic counted, the line is a $42,000 repaving, seals at $8,000, $4,000 and $2,000, and a
+// $1,300 overlay. The repaving has waited five years.
+const blocked: List<Street> = [
+  waiting_street(:arterial, 300, 5),
+  side_street(600, lane_feet: 2000),
+  side_street(600),
+  side_street(600, lane_feet: 500),
+  side_street(400, lane_feet: 100),
+]
+
+fn sealing(money: Dollars, promise: Promise? = none, asked: List<StreetId> = []) -> Plan {
+  choices = Choices { counts_traffic: true, promise, seals_with_rest: true }
+  Plan(blocked, :upkeep, money, asked, choices: choices)
+}
+
+test "what's left pays for each seal that it covers, in order and to the last dollar" {
+  expect sealing(0).queue.map(job => job.street) == [0, 1, 2, 3, 4]
+  expect funded_streets(sealing(14_000)) == [1, 2, 3] and sealing(14_000).left_over() == 0
+  expect funded_streets(sealing(13_999)) == [1, 2]
+  expect funded_streets(sealing(11_999)) == [1, 3]
+  expect funded_streets(sealing(7999)) == [2, 3]
+  expect funded_streets(sealing(1999)) == []
+}
+
+test "what's left pays for no other work, however cheap, and the rest is saved" {
+  plan = sealing(41_999)
+  expect funded_streets(plan) == [1, 2, 3] and plan.left_over() == 27_999
+}
+
+test "only the seals behind a job that's too dear are paid from what's left" {
+  plan = sealing(52_000)
+  expect funded_streets(plan) == [0, 1, 3] and plan.paid_from_rest().map(job => job.street) == [3]
+  expect sealing(57_300).paid_from_rest().is_empty() and sealing(57_300).funded().size == 5
+}
+
+test "a grant is paid before what's left is counted, and only once" {
+  expect funded_streets(sealing(14_000, asked: [4])) == [4, 1, 2]
+  expect funded_streets(sealing(12_000, asked: [3])) == [3, 1]
+}
+
+test "what's left is saved while an overdue street goes unpaid, and seals once it's paid" {
+  expect sealing(41_999, promise: :five).spent == 0
+  expect funded_streets(sealing(41_999, promise: :five, asked: [3])) == [3]
+  expect funded_streets(sealing(46_000, promise: :five)) == [0, 2]
+  expect funded_streets(sealing(41_999, promise: :ten)) == [1, 2, 3]
 }

@@ -17,8 +17,8 @@ test "each town's list is in its own order, and shows where the money stops" {
     expect tab.texts(css(".papers tbody .link"))
       == plan.queue[..25].map(job => blocks[job.street].name)
     expect tab.texts(css(".papers tbody .badge"))
-      == List<Text>.filled(plan.funded_count, "Funded")
-        + List<Text>.filled(25 - plan.funded_count, "Waits")
+      == List<Text>.filled(plan.reach, "Funded")
+        + List<Text>.filled(25 - plan.reach, "Waits")
   }
 }
 

@@ -119,8 +119,8 @@ fn outlook(id: StreetId, policy: Policy, street: Street) -> Text {
     else return "Nothing suits its last inspection. {words.why_no_work(street.inspection)}"
   price = words.price(plan.queue[place])
   if plan.granted.has(id) { return "{price} It's funded, by request." }
-  if place < plan.funded_count { return "{price} It's funded." }
+  if place < plan.reach { return "{price} It's funded." }
 
   "{price} It waits, since it's number {place + 1} in line "
-    + "and the money covers {plan.funded_count}."
+    + "and the money covers {plan.reach}."
 }

@@ -4,11 +4,10 @@ part of plan
 // The same money reaches just as far down the same queue.
 proof fn stops_no_sooner(plan: Plan, other: Plan) {
   require plan.queue == other.queue and plan.available == other.available
-  claim plan.funded_count >= other.funded_count
+  claim plan.reach >= other.reach
 
-  if plan.funded_count < other.funded_count {
-    prove total_cost(plan.queue[..plan.funded_count + 1])
-      <= total_cost(plan.queue[..other.funded_count])
+  if plan.reach < other.reach {
+    prove total_cost(plan.queue[..plan.reach + 1]) <= total_cost(plan.queue[..other.reach])
   }
 }
 
