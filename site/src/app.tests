@@ -20,9 +20,9 @@ test "every part of the page fits a phone" {
   }
 }
 
-test "with both choices on, the hearing, the list and the report still fit a phone" {
+test "with every choice on, the hearing, the list and the report still fit a phone" {
   set_time_limit(120s)
-  tab = open_tab("/?run=7" + "-400000tw10".repeat(30))
+  tab = open_tab("/?run=7" + "-400000tsw10".repeat(30))
   tab.resize(360, 740)
   tab.click("Who's next")
   for (year, panel) in [("30", ".verdict"), ("10", ".hearing")] {

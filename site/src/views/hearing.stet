@@ -79,7 +79,12 @@ view Proposal(policy: Policy) {
     if policy == :upkeep { <Priorities/> }
     if @plan.choices.promise is not none {
       (overdue, paid_for) = @plan.count_overdue()
-      <p class="overdue">{describe_overdue(overdue, paid_for)}</p>
+      <p class="overdue">
+        {describe_overdue(overdue, paid_for)}
+        if @plan.choices.seals_with_rest and @plan.is_saving_for_overdue() {
+          " What's left is saved for overdue work, not seals."
+        }
+      </p>
     }
   </section>
 }

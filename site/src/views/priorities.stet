@@ -1,4 +1,4 @@
-// The hearing's two choices about the order of Sealbury's work.
+// The hearing's three choices about Sealbury's work.
 import ../rules/choices { Choices, Promise }
 import ../state
 
@@ -13,6 +13,15 @@ pub view Priorities() {
         role="switch"
         checked={@choices.counts_traffic}
         on.change={state.set_choices(Choices { ..@choices, counts_traffic: checked })}
+      />
+    </label>
+    <label>
+      "Seal with what's left"
+      <input
+        type="checkbox"
+        role="switch"
+        checked={@choices.seals_with_rest}
+        on.change={state.set_choices(Choices { ..@choices, seals_with_rest: checked })}
       />
     </label>
     <div class="promise">
