@@ -32,6 +32,8 @@ pub fn promise_rule(promise: Promise) -> Text {
     + "after any grants, longest wait first."
 }
 
+pub const saving_for_overdue = "What's left is saved for overdue work, not seals."
+
 pub fn dollars(amount: Int) -> Text { "${amount.with_commas()}" }
 
 // For headline figures and axes, where the last dollar doesn't matter.

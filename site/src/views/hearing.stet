@@ -82,7 +82,7 @@ view Proposal(policy: Policy) {
       <p class="overdue">
         {describe_overdue(overdue, paid_for)}
         if @plan.choices.seals_with_rest and @plan.is_saving_for_overdue() {
-          " What's left is saved for overdue work, not seals."
+          " {words.saving_for_overdue}"
         }
       </p>
     }

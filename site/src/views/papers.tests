@@ -17,8 +17,7 @@ test "each town's list is in its own order, and shows where the money stops" {
     expect tab.texts(css(".papers tbody .link"))
       == plan.queue[..25].map(job => blocks[job.street].name)
     expect tab.texts(css(".papers tbody .badge"))
-      == List<Text>.filled(plan.reach, "Funded")
-        + List<Text>.filled(25 - plan.reach, "Waits")
+      == List<Text>.filled(plan.reach, "Funded") + List<Text>.filled(25 - plan.reach, "Waits")
   }
 }
 
@@ -78,6 +77,33 @@ test "under a promise, the overdue streets head the list, and the seals wait beh
     "600 Mill Rd | 10 years, overdue | 80 × 3 = 240 | Waits",
     "100 Ridge Rd | 10 years, overdue | 80 × 3 = 240 | Waits",
   ]
+}
+
+// The place, street and status of some of the list's rows.
+fn places(tab: BrowserTab, from: Int, to: Int) -> List<Text> {
+  rows = tab.texts(css(".papers tbody td")).chunks(9).map(row => "{row[0]} {row[1]}: {row[8]}")
+  rows[from - 1..to]
+}
+
+test "the seals that are paid from what's left are funded, and keep their places" {
+  tab = open_tab("/")
+  tab.click("Who's next")
+  tab.click("Count traffic")
+  order = tab.texts(css(".papers tbody .link"))
+  tab.click("Seal with what's left")
+  expect tab.texts(css(".papers tbody .link")) == order
+  expect places(tab, 14, 20) == [
+    "14 600 Main St: Waits",
+    "15 200 Orchard St: Funded",
+    "16 100 Maple St: Funded",
+    "17 200 Birch Ave: Funded",
+    "18 300 Birch Ave: Funded",
+    "19 400 Birch Ave: Funded",
+    "20 300 Church Ave: Waits",
+  ]
+  tab.type("Yearly budget", "25000")
+  expect places(tab, 1, 3)
+    == ["1 100 Depot Ave: Funded", "2 500 Depot Ave: Waits", "3 100 Main St: Funded"]
 }
 
 test "Worstead's list has its own waits, and neither choice changes it" {

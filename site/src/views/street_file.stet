@@ -5,7 +5,7 @@ import ../map/atlas { blocks }
 import ../rules/choices { Choices }
 import ../rules/job { Job, job_for }
 import ../rules/layout { StreetId }
-import ../rules/plan { Policy }
+import ../rules/plan { Plan, Policy }
 import ../rules/street { Street }
 import ../state
 import ../words
@@ -120,7 +120,15 @@ fn outlook(id: StreetId, policy: Policy, street: Street) -> Text {
   price = words.price(plan.queue[place])
   if plan.granted.has(id) { return "{price} It's funded, by request." }
   if place < plan.reach { return "{price} It's funded." }
+  if plan.paid_from_rest().has(plan.queue[place]) { return "{price} It's paid from what's left." }
 
-  "{price} It waits, since it's number {place + 1} in line "
-    + "and the money covers {plan.reach}."
+  waits = "{price} It waits, since it's number {place + 1} in line and the money"
+  if not plan.choices.seals_with_rest { return "{waits} covers {plan.reach}." }
+  "{waits} runs short at number {plan.reach + 1}. {why_passed_over(plan.queue[place], plan)}"
+}
+
+fn why_passed_over(job: Job, plan: Plan) -> Str {
+  if plan.is_saving_for_overdue() { return words.saving_for_overdue }
+  if job.treatment == :seal { return "Too little is left by its turn." }
+  "What's left only pays for seals."
 }

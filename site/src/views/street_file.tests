@@ -1,4 +1,4 @@
-import test_tabs { css, open_tab, wait }
+import test_tabs { BrowserTab, css, open_tab, wait }
 import ../reference { usual_run }
 
 with test_tabs
@@ -61,6 +61,43 @@ test "a street's file has its wait in each town, and follows the choices in Seal
     "Rebuild for $302,610. It waits, since it's number 4 in line and the money covers 1.",
   ]
   expect tab.texts(css(".side.town-worst_first dd")) == theirs
+}
+
+// What a street's file says of the coming year in Sealbury.
+fn outlook_of(tab: BrowserTab, name: Str) -> Text {
+  id = blocks.find_where(block => block.name == name) else panic("{name} is a street")
+  tab.click(css(".town-upkeep [data-street='{id}']"))
+  text = tab.texts(css(".side.town-upkeep dd"))[4]
+  tab.click("Close")
+  text
+}
+
+test "a street's file says when its seal is paid from what's left, or why it's passed over" {
+  tab = open_tab("/?run=7-400000ts")
+  tab.type("Year", "0")
+  expect outlook_of(tab, "100 Depot Ave") == "Seal for $11,544. It's funded."
+  expect outlook_of(tab, "200 Orchard St").ends_with(". It's paid from what's left.")
+  expect outlook_of(tab, "600 Main St")
+    == "Repave for $190,260. It waits, since it's number 14 in line and the money runs short at "
+      + "number 14. What's left only pays for seals."
+  expect outlook_of(tab, "300 Church Ave").ends_with(
+    "number 20 in line and the money runs short at number 14. Too little is left by its turn."
+  )
+}
+
+test "the seal that's gained in year 11 of a lean run is 200 Maple St's" {
+  tab = open_tab("/?run=7" + "-200000t".repeat(10))
+  expect outlook_of(tab, "200 Maple St").starts_with("Seal for $12,288. It waits,")
+  tab.click("Seal with what's left")
+  expect outlook_of(tab, "200 Maple St") == "Seal for $12,288. It's paid from what's left."
+}
+
+test "a seal that what's left would cover says that it waits for an overdue street" {
+  tab = open_tab("/?run=7" + "-400000sw10".repeat(10))
+  expect outlook_of(tab, "100 Church Ave").ends_with(
+    "number 5 in line and the money runs short at number 2. "
+      + "What's left is saved for overdue work, not seals."
+  )
 }
 
 test "after the last year, a street's file has its wait, and no rank" {
