@@ -12,9 +12,10 @@ pub table town_name(policy: Policy) -> Str {
   :worst_first => "Worstead"
 }
 
-pub fn motto(policy: Policy, choices: Choices) -> Str {
+pub fn motto(policy: Policy, choices: Choices) -> Text {
   if policy == :worst_first { return "The twin town always fixes its worst streets first" }
-  sealbury_motto(choices.counts_traffic, choices.promise is not none)
+  sealing = if choices.seals_with_rest { ", and seals with what's left" } else { "" }
+  "{sealbury_motto(choices.counts_traffic, choices.promise is not none)}{sealing}"
 }
 
 table sealbury_motto(counts_traffic: Bool, has_promised: Bool) -> Str {
@@ -30,6 +31,13 @@ pub const traffic_rule: Text = "Sealbury counts traffic, so it multiplies days p
 pub fn promise_rule(promise: Promise) -> Text {
   "Sealbury has promised a longest wait of {promise.years} years, so overdue streets come next "
     + "after any grants, longest wait first."
+}
+
+pub fn sealing_rule(choices: Choices) -> Text {
+  rule = "When a job is too dear, Sealbury goes on down its list, pays for each seal that the "
+    + "money left covers, and saves the rest."
+  if choices.promise is none { return rule }
+  "{rule} It adds no seal while an overdue street goes unpaid."
 }
 
 pub const saving_for_overdue = "What's left is saved for overdue work, not seals."

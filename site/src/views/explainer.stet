@@ -47,6 +47,11 @@ pub view Explainer() {
         "{words.promise_rule(promise)} Even a seal waits until they're all paid for."
       </p>
     }
+    if @choices.seals_with_rest {
+      <p class="caveat">
+        "A seal can be paid for while a job ahead of it waits. {words.sealing_rule(@choices)}"
+      </p>
+    }
     <section>
       <h3>"A new street that's left alone"</h3>
       <Decline/>

@@ -34,3 +34,15 @@ test "the answer says where the director's choices overrule it" with test_tabs {
   tab.click("Count traffic")
   expect tab.count(css(".caveat")) == 1 and tab.has_text(css(".caveat"), "15 years")
 }
+
+test "the answer says when Sealbury seals with what's left" with test_tabs {
+  tab = open_tab("/")
+  tab.click("Seal with what's left")
+  expect tab.texts(css(".caveat")) == [
+    "A seal can be paid for while a job ahead of it waits. When a job is too dear, Sealbury goes "
+      + "on down its list, pays for each seal that the money left covers, and saves the rest.",
+  ]
+  tab.click("15 years")
+  expect tab.texts(css(".caveat"))[1]
+    .contains("It adds no seal while an overdue street goes unpaid.")
+}

@@ -58,8 +58,8 @@ pub view LineUp() {
   live table = data_table.table(rows_of(@town, @plan), row => row.name, @columns)
 
   <p class="muted">
-    "Each town works down its list until the next job costs more than it has left, and saves the "
-    "rest. Worstead ranks by the last inspection's score, and Sealbury by days per dollar, which "
+    "{how_towns_spend(state.session.choices(:upkeep))} "
+    "Worstead ranks by the last inspection's score, and Sealbury by days per dollar, which "
     "is how much longer one dollar keeps one foot of one lane going. "
     "A wait is the years that a street has been on file as poor or failed since its last work."
     if @plan.choices.counts_traffic { " {words.traffic_rule}" }
@@ -92,6 +92,13 @@ pub view LineUp() {
       }
     }
   </DataTable>
+}
+
+// This speaks of both towns, so it follows Sealbury's choices whichever list is shown.
+fn how_towns_spend(choices: Choices) -> Text {
+  rule = "works down its list until the next job costs more than it has left, and saves the rest."
+  if not choices.seals_with_rest { return "Each town {rule}" }
+  "Worstead {rule} {words.sealing_rule(choices)}"
 }
 
 fn rows_of(town: Town, plan: Plan) -> List<Row> {

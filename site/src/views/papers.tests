@@ -106,6 +106,17 @@ test "the seals that are paid from what's left are funded, and keep their places
     == ["1 100 Depot Ave: Funded", "2 500 Depot Ave: Waits", "3 100 Main St: Funded"]
 }
 
+test "neither list says that each town stops at a dear job, once Sealbury doesn't" {
+  stops = "works down its list until the next job costs more than it has left, and saves the rest."
+  tab = open_tab("/")
+  tab.click("Who's next")
+  tab.click(each("Sealbury's list", "Worstead's list"))
+  expect tab.texts(css(".papers p.muted"))[0].starts_with("Each town {stops} Worstead ranks")
+  tab.click("Seal with what's left")
+  expect tab.texts(css(".papers p.muted"))[0]
+    .starts_with("Worstead {stops} When a job is too dear, Sealbury goes on down its list,")
+}
+
 test "Worstead's list has its own waits, and neither choice changes it" {
   tab = open_tab("/")
   tab.type("Year", "10")

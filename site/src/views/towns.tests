@@ -15,11 +15,12 @@ test "each town shows its own figures for the year on the timeline" {
 }
 
 test "Sealbury's motto follows the choices of the year on the timeline" {
-  tab = open_tab("/?run=7-400000-400000t-400000w5" + "-400000tw5".repeat(27))
+  tab = open_tab("/?run=7-400000-400000t-400000w5-400000ts" + "-400000tw5".repeat(26))
   for (year, motto) in [
     ("0", "Your town buys the most road life per dollar"),
     ("1", "Your town weighs road life per dollar by traffic"),
     ("2", "Your town puts overdue streets first, then life per dollar"),
+    ("3", "Your town weighs road life per dollar by traffic, and seals with what's left"),
     ("30", "Your town puts overdue streets first, then life per dollar × traffic"),
   ] {
     tab.type("Year", year)
