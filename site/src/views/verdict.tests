@@ -47,7 +47,7 @@ test "the report shows what counting traffic bought, and what it cost" {
   expect tab.texts(css(".kinds th"))[1..] == ["Sealbury", "Worstead"]
   expect rows(tab, "choices")
     == ["Average score 63 67", "Rough driving 13% 33%", "{most_years} 30 30"]
-  expect tab.texts(css(".choices th"))[1..] == ["As you ran it", "Neither choice, no grants"]
+  expect tab.texts(css(".choices th"))[1..] == ["As you ran it", "All three choices off, no grants"]
 }
 
 test "the report shows what a promise bought, and what it cost" {
@@ -68,6 +68,27 @@ test "the comparison without grants keeps her choices, and the other drops both"
   tab = open_tab("/?run=7-400000t.2" + "-400000t".repeat(29))
   expect tab.has_text(css(".verdict ul"), "With none, Sealbury would have scored 63 and")
   expect tab.texts(css(".choices td:last-child")) == ["67", "33%", "30"]
+}
+
+test "sealing with what's left is compared, even when it never adds a seal" {
+  tab = open_tab("/")
+  tab.click("Seal with what's left")
+  tab.type("Year", "30")
+  expect rows(tab, "choices")
+    == ["Average score 67 67", "Rough driving 33% 33%", "{most_years} 30 30"]
+}
+
+test "the comparison without grants keeps sealing with what's left, and the other drops it" {
+  plain = open_tab("/?run=7" + "-200000".repeat(30)).texts(css(".verdict b"))
+  tab = open_tab("/")
+  tab.type("Yearly budget", "200000")
+  for control in ["Count traffic", "Seal with what's left", "Grant 300 School St"] {
+    tab.click(control)
+  }
+
+  tab.type("Year", "30")
+  expect tab.has_text(css(".verdict ul"), "Sealbury would have scored 25 and had 16,129 potholes")
+  expect tab.texts(css(".choices td:last-child"))[..2] == [plain[0], plain[6]]
 }
 
 test "a choice that was on for one year is compared too" {
