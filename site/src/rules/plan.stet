@@ -30,6 +30,9 @@ pub type Plan {
   claim @paid
     == @queue[..@reach]
       + late_seals(@queue[@reach..], @available - total_cost(@queue[..@reach]), @choices)
+  // Only work that's in line is paid for, and no street is paid for twice.
+  claim every job in @paid { @queue.has(job) }
+  claim has_no_street_twice(@paid)
   // The grants head the queue, and each of them is paid.
   claim grants_lead(@queue, @granted)
   claim every id in @granted { @queue[..@reach].any(job => job.street == id) }
@@ -51,16 +54,27 @@ spec fn late_seals(unreached: [Job], left: Int, choices: Choices) -> [Job] {
   seals_covered(unreached, left)
 }
 
-// Each seal is paid for, in order, if the money covers it as well as those that were paid before
-// it.
+// Each seal is paid for, in order, if the money covers it as well as the earlier ones.
 spec fn seals_covered(jobs: [Job], money: Int) -> [Job] {
+  claim every job in result { job.treatment == :seal and jobs.has(job) }
+  claim money < 0 or total_cost(result) <= money
+  claim not has_no_street_twice(jobs) or has_no_street_twice(result)
+  claim every job in jobs {
+    job.treatment != :seal or result.has(job) or job.listed_cost() > money - total_cost(result)
+  }
+
   job = jobs.last() else return []
   earlier = seals_covered(jobs[..jobs.size - 1], money)
   fits = job.treatment == :seal and job.listed_cost() <= money - total_cost(earlier)
   if fits { earlier + [job] } else { earlier }
 }
 
-pub fn Plan.funded(self) -> [Job] { @paid }
+pub fn Plan.funded(self) -> [Job] {
+  claim @queue[..@reach].is_prefix_of(result)
+  claim @choices.seals_with_rest or result == @queue[..@reach]
+
+  @paid
+}
 
 // The funded seals that come after a job that was too dear.
 pub fn Plan.paid_from_rest(self) -> [Job] { @paid[@reach..] }
@@ -219,7 +233,12 @@ pub fn Plan.new(
     paid_after_the_grants(queue, granted, reach, at)
   }
 
-  paid = queue[..reach] + seal_with(available - spent_in_turn, queue[reach..], choices)
+  seals = seal_with(available - spent_in_turn, queue[reach..], choices)
+  prove every job in seals { granted.has(job.street) or not asked.has(job.street) } by {
+    paid_from_the_rest(queue, granted, reach, seals, job)
+  }
+
+  paid = queue[..reach] + seals
   Plan { queue, reach, paid, granted, choices, available, spent: paid.sum(job => job.cost()) }
 }
 
@@ -280,7 +299,9 @@ fn seal_with(rest: Dollars, unreached: [Job], choices: Choices) -> List<Job> {
 
   if not choices.seals_with_rest or unreached.any(job => choices.is_overdue(job.wait)) { return [] }
   var seals = List<Job>(), left: Int = rest
-  for job in unreached {
+  for at, job in unreached {
+    invariant seals == seals_covered(unreached[..at], rest) and left == rest - total_cost(seals)
+
     if job.treatment != :seal or job.cost() > left { continue }
     seals.push(job)
     left -= job.cost()
@@ -297,6 +318,45 @@ spec fn cost_of(granted: [StreetId], jobs: [Job]) -> Int {
 pub proof fn no_choice_is_no_change(first: Job, second: Job) {
   claim Policy.upkeep.allows(first, second, Choices {})
     == (first.days_per_dollar() >= second.days_per_dollar())
+}
+
+// Sealing with what's left moves nothing in the line, takes no job out of the plan, and adds
+// nothing but seals.
+pub proof fn sealing_only_adds_seals(
+  off: Plan,
+  on: Plan,
+  streets: [Street],
+  available: Int,
+  asked: [StreetId],
+  choices: Choices,
+) {
+  require off.is_right_for(streets, :upkeep, available, asked, Choices {
+    ..choices,
+    seals_with_rest: false,
+  })
+
+  require on.is_right_for(streets, :upkeep, available, asked, Choices {
+    ..choices,
+    seals_with_rest: true,
+  })
+
+  claim on.queue == off.queue and off.funded().is_prefix_of(on.funded())
+  claim every job in on.funded() { off.funded().has(job) or job.treatment == :seal }
+
+  same_line(off, streets, on, streets, :upkeep)
+}
+
+// With it on, the town saves no money that would cover a waiting seal, unless an overdue street is
+// waiting too.
+pub proof fn no_seal_waits_beside_its_money(plan: Plan) {
+  require plan.choices.seals_with_rest and has_no_street_twice(plan.queue)
+  require every job in plan.queue {
+    plan.funded().has(job) or not plan.choices.is_overdue(job.wait)
+  }
+
+  claim every job in plan.queue {
+    job.treatment != :seal or plan.funded().has(job) or job.listed_cost() > plan.left_over()
+  }
 }
 
 // The two lists differ in nothing but their streets' true states.
@@ -327,22 +387,5 @@ pub proof fn only_one_plan_is_right(
   claim plan == other
 
   same_grants(streets, others, asked, available)
-
-  // Each job of one plan is in the other.
-  prove every job in plan.queue { other.queue.has(job) } by {
-    is_on_both(job, streets, other, others)
-  }
-
-  // And the other way round, so they have the same jobs, which only go in one order.
-  prove every job in other.queue { plan.queue.has(job) } by {
-    is_on_both(job, others, plan, streets)
-  }
-
-  same_members_sorted(
-    plan.queue,
-    other.queue,
-    (a, b) => policy.puts_ahead(a, b, plan.granted, choices),
-  )
-  stops_no_sooner(plan, other)
-  stops_no_sooner(other, plan)
+  same_line(plan, streets, other, others, policy)
 }

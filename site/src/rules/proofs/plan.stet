@@ -1,6 +1,34 @@
 // The lemmas behind plan.stet's claims.
 part of plan
 
+// The same files, money and grants give the same line, whether or not what's left goes on seals.
+proof fn same_line(plan: Plan, streets: [Street], other: Plan, others: [Street], policy: Policy) {
+  require look_alike(streets, others) and plan.is_for(streets) and other.is_for(others)
+  require plan.is_ranked_by(policy) and other.is_ranked_by(policy)
+  require plan.available == other.available and plan.granted == other.granted
+  require plan.choices.counts_traffic == other.choices.counts_traffic
+  require plan.choices.promise == other.choices.promise
+  claim plan.queue == other.queue and plan.reach == other.reach
+
+  // Each job of one plan is in the other.
+  prove every job in plan.queue { other.queue.has(job) } by {
+    is_on_both(job, streets, other, others)
+  }
+
+  // And the other way round, so they have the same jobs, which only go in one order.
+  prove every job in other.queue { plan.queue.has(job) } by {
+    is_on_both(job, others, plan, streets)
+  }
+
+  same_members_sorted(
+    plan.queue,
+    other.queue,
+    (a, b) => policy.puts_ahead(a, b, plan.granted, plan.choices),
+  )
+  stops_no_sooner(plan, other)
+  stops_no_sooner(other, plan)
+}
+
 // The same money reaches just as far down the same queue.
 proof fn stops_no_sooner(plan: Plan, other: Plan) {
   require plan.queue == other.queue and plan.available == other.available
@@ -41,4 +69,12 @@ proof fn paid_after_the_grants(queue: [Job], granted: [StreetId], count: Int, at
   require 0 <= at < count <= queue.size and grants_lead(queue, granted)
   claim granted.has(queue[at].street)
     or cost_of(granted, queue) + queue[at].listed_cost() <= total_cost(queue[..count])
+}
+
+// And so does a seal that's paid from what's left.
+proof fn paid_from_the_rest(queue: [Job], granted: [StreetId], count: Int, seals: [Job], job: Job) {
+  require 0 <= count <= queue.size and seals.has(job)
+  require every at in count..queue.size { not granted.has(queue[at].street) }
+  claim cost_of(granted, queue) + job.listed_cost()
+    <= total_cost(queue[..count]) + total_cost(seals)
 }
