@@ -54,6 +54,16 @@ test "what a request pushes out follows both choices" {
   }
 }
 
+test "a seal that's paid from what's left is already planned, and a grant can push it out" {
+  // A $42,000 repaving heads the line, and then come a $4,000 seal and a $13,000 overlay.
+  town = Town { streets: [waiting_street(:arterial, 300, 0), side_street(600), side_street(400)] }
+  choices = Choices { counts_traffic: true, seals_with_rest: true }
+  decision = Decision { budget: 16_999, choices }
+  expect prospect_of(1, town, decision) is :planned(_)
+  :affordable(_, displaced) = prospect_of(2, town, decision) else panic("it can be granted")
+  expect displaced.map(job => job.street) == [1]
+}
+
 test "a request can't get work that the last inspection doesn't call for" {
   town = Town { streets: [Street { ..side_street(900), pavement: Pavement { life: 10 } }] }
   expect prospect_of(0, town, Decision { budget: 500_000, granted: [0] }) == :nothing_suits
