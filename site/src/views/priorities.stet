@@ -25,7 +25,7 @@ pub view Priorities() {
       />
     </label>
     <div class="promise">
-      <span aria-hidden="true">"Longest wait, in years"</span>
+      <span aria-hidden="true">"Longest wait, in\u{a0}years"</span>
       // These are buttons, since in a select the N key would pick "No promise", and not run a year.
       <div class="segmented" role="group" aria-label="Longest wait">
         <Wait promise={none}/>

@@ -42,7 +42,7 @@ pub view Verdict() {
       <Comparison
         class="choices"
         title="Sealbury, on the same budgets"
-        heads={("As you ran it", "All three choices off, no grants")}
+        heads={("As you ran it", "All choices off, no grants")}
         pairs={cost_of_choices(state.session.run)}
       />
     }

@@ -47,7 +47,7 @@ test "the report shows what counting traffic bought, and what it cost" {
   expect tab.texts(css(".kinds th"))[1..] == ["Sealbury", "Worstead"]
   expect rows(tab, "choices")
     == ["Average score 63 67", "Rough driving 13% 33%", "{most_years} 30 30"]
-  expect tab.texts(css(".choices th"))[1..] == ["As you ran it", "All three choices off, no grants"]
+  expect tab.texts(css(".choices th"))[1..] == ["As you ran it", "All choices off, no grants"]
 }
 
 test "the report shows what a promise bought, and what it cost" {
