@@ -57,3 +57,62 @@ All of it was on the built site in Chromium, served from a subfolder.
   It fits at 360.
 
 The three limits in README.md are as the owner has already decided, so they aren't raised again.
+
+## 2027-01-09, a second look, at f7f4b64
+
+Three more bugs were seen, all in how the page answers a pointer or a finger. None is in the money,
+the plans or the report. The code is as it was at the review above, so its two bugs are still open.
+
+### What was tried
+
+All of it was on the built site in Chromium. Touch was emulated, and no real phone was used.
+
+- Drags, taps, swipes and hovering on the timeline, the budget and the maps, and a click on each of
+  the 53 streets.
+- The figures under both maps, in every year of ten random runs. Average score, bad streets, rough
+  driving, potholes and backlog were worked out again from the streets' own scores and sizes, and
+  agreed. So did each report's longest wait, and its what-ifs when those were played as runs.
+- 98 pages that were reached by random changes, rewinds and Undos. Each matched a fresh load of its
+  link, element by element.
+- Sorting each column of "Who's next" both ways, its search, the keys while typing or in a street's
+  file, the browser's Back button, Copy link just after a fast drag, and whole runs on $0 and
+  $1,200,000.
+
+### Bugs
+
+**1. On a phone, a swipe to scroll the page can replace played years for good.**
+
+- Input: at 375 by 667, play to year 30 and go back to the year 11 hearing. Swipe straight up to
+  read the requests, with the finger landing on the budget's track, four fifths of the way along.
+  Tap "Next year".
+- Right answer: the page scrolls, and all 30 years are kept. README.md says that played years are
+  only replaced after she has changed or adopted a decision, and she has only scrolled.
+- What it did: the page scrolled, and the budget went from $400,000 to $975,000. The warning was
+  below the screen's edge. "Next year" cut the run to 11 years, with no Undo, and a reload gave 11.
+- The timeline does it too. At that hearing of the 30-year run, turn on "Count traffic" to look at
+  it, and swipe straight down from year 25's cell. That swipe alone replaced the run with one of 25
+  years. A bare slider in Chromium also takes a value from such a swipe, but here it costs the run.
+
+**2. The timeline can't be dragged by its marker.**
+
+- Input: open the page, press on the yellow marker at year 0, and drag it to year 10. Or play to
+  year 30, and drag the marker back to year 10.
+- Right answer: year 10. README.md says to "drag the timeline", and the marker is its only handle.
+- What it did: the year stayed at 0, or at 30. With a mouse, the drag often selected the timeline's
+  numbers as text. It was the same with a mouse at 1440 and 1920 px, and by touch at 375. A drag
+  that starts two cells away works. At 375, a tap on the year next to the marker does nothing too.
+
+**3. A street's tooltip keeps its old score while the years run.**
+
+- Input: open the page, press Run, and rest the pointer on 300 Main St in Worstead's map, which is
+  the block just left of Depot Ave.
+- Right answer: the tooltip gives the street's score in the year that's shown, or goes away.
+- What it did: in year 16 it still said "300 Main St: 91 (excellent)", of a street that scored 2
+  and had failed. On Fast, it said "89 (excellent)" right through to year 30, when the score was 0.
+  Moving the pointer a little on the street didn't refresh it.
+
+### For the owner to decide
+
+- **A resident can say "You sealed half the town since I last asked" when nothing was sealed.** On
+  $0 a year, it's said at nine hearings, the first in year 2. TICKET.md says that whatever the page
+  says of how Sealbury spends must stay true. Does that go for what residents say?
