@@ -29,14 +29,17 @@ pub fn cell_at(tab: BrowserTab, year: Int, share: F64 = 0.5) -> F64 {
   cell.x + cell.width * share - tab.bounding_box(css(".timeline")).x
 }
 
-// Slides a finger from a point of the target through each of `stops`, which are measured from there.
+// Slides a finger from a point of the target through each of `stops`, which are measured from
+// there. It goes no further than the screen's edge.
 pub fn slide(tab: BrowserTab, target: Str, x: F64, y: F64, stops: [(F64, F64)]) {
   // The page may scroll under the finger, so the way is measured on the bar, which stays put.
   bar = css(".controls")
   (from, frame) = (tab.bounding_box(target), tab.bounding_box(bar))
   (left, top) = (from.x + x - frame.x, from.y + y - frame.y)
   tab.finger_down(target, x, y)
-  for (across, down) in stops { tab.finger_move(bar, left + across, top + down) }
+  for (across, down) in stops {
+    tab.finger_move(bar, max(left + across, 1.0), max(top + down, 1.0))
+  }
 
   tab.finger_up()
 }

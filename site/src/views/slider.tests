@@ -48,12 +48,24 @@ fn open_for(hand: Hand, address: Str) -> BrowserTab {
   if hand == :mouse { open_desktop(address) } else { open_phone(address) }
 }
 
-fn drag(tab: BrowserTab, hand: Hand, from: F64, to: F64) {
-  if hand == :finger { return slide(tab, timeline, from, 10.0, [(to - from, 0.0)]) }
-  tab.point_at(timeline, from, 10.0)
+fn Hand.press(self, tab: BrowserTab, x: F64) {
+  if self == :finger { return tab.finger_down(timeline, x, 10.0) }
+  tab.point_at(timeline, x, 10.0)
   tab.pointer_down()
-  tab.point_at(timeline, to, 10.0)
-  tab.pointer_up()
+}
+
+fn Hand.move(self, tab: BrowserTab, x: F64, y: F64) {
+  if self == :finger { tab.finger_move(timeline, x, y) } else { tab.point_at(timeline, x, y) }
+}
+
+fn Hand.lift(self, tab: BrowserTab) {
+  if self == :finger { tab.finger_up() } else { tab.pointer_up() }
+}
+
+fn drag(tab: BrowserTab, hand: Hand, from: F64, to: F64) {
+  hand.press(tab, from)
+  if to != from { hand.move(tab, to, 10.0) }
+  hand.lift(tab)
 }
 
 test "the marker can be dragged forward from year 0" {
@@ -70,4 +82,69 @@ test "the marker can be dragged back from year 30, and the year beside it can be
   expect year_shown(tab) == 10 and tab.address() == played_run
   drag(tab, hand, cell_at(tab, 11), cell_at(tab, 11))
   expect year_shown(tab) == 11
+}
+
+// Each is where a finger goes, across and down from where it landed.
+const swipes: List<List<(F64, F64)>> = [
+  [(0.0, -60.0)],
+  [(0.0, 60.0)],
+  [(0.0, 12.0)],
+  [(-35.0, -60.0)],
+  [(9.0, 1.0), (9.0, 60.0)],
+  [(0.0, -40.0), (90.0, -40.0)],
+]
+
+test "no swipe up or down from any control changes a decision or the year" {
+  set_time_limit(5m)
+  stops = each(swipes)
+  tab = phone_at_hearing()
+  tab.tap("Count traffic")
+  before = tab.texts(css(".clock, .hearing"))
+  for panel in [".controls", ".hearing"] {
+    controls = css("{panel} :is(button, input)")
+    for at, control in tab.bounding_boxes(controls) {
+      shares: List<F64> = if control.width > 200.0 { [0.15, 0.34, 0.7] } else { [0.5] }
+      for share in shares {
+        if panel == ".hearing" {
+          tab.scroll_by(css(".clock"), 0.0, tab.bounding_boxes(controls)[at].y - 400.0)
+        }
+
+        (box, frame) = (tab.bounding_boxes(controls)[at], tab.bounding_box(css(panel)))
+        (x, y) = (box.x - frame.x + box.width * share, box.y - frame.y + box.height / 2.0)
+        slide(tab, css(panel), x, y, stops)
+        expect tab.texts(css(".clock, .hearing")) == before and tab.address() == played_run
+      }
+    }
+  }
+}
+
+test "wherever the marker is, a press goes to the year under it" {
+  set_time_limit(5m)
+  hand = each(Hand.all)
+  tab = open_for(hand, played_run)
+
+  // Each press lands near the edge of a cell, and most are right beside the marker.
+  forward = List.filled_by(31, year => (year, 0.1))
+  back = [29, 28, 27, 15, 14, 2, 1, 0].map(year => (year, 0.9))
+  for (year, share) in forward + back {
+    hand.press(tab, cell_at(tab, year, share: share))
+    hand.lift(tab)
+    expect year_shown(tab) == year
+  }
+}
+
+test "wherever a drag starts, the year follows it, even off the timeline" {
+  set_time_limit(5m)
+  hand = each(Hand.all)
+  tab = open_for(hand, played_run)
+  for start in [0, 9, 10, 11, 30] {
+    tab.type("Year", "10")
+    hand.press(tab, cell_at(tab, start))
+    for (year, y) in [(20, 10.0), (21, 10.0), (3, 60.0), (30, 200.0), (0, 10.0)] {
+      hand.move(tab, cell_at(tab, year), y)
+      expect year_shown(tab) == year
+    }
+
+    hand.lift(tab)
+  }
 }
