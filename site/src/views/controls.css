@@ -24,7 +24,7 @@
 
 .timeline { position: relative; border-radius: 4px; }
 .timeline:has(:focus-visible) { outline: 2px solid var(--ring); outline-offset: 4px; }
-.timeline input { position: absolute; inset: 0 calc(100% / 62 - 0.5rem); width: auto; height: 100%; margin: 0; opacity: 0; cursor: pointer; }
+.timeline :global(.slider) { position: absolute; inset: 0; z-index: 2; opacity: 0; }
 
 ol { display: flex; gap: 2px; margin: 0; padding: 0; list-style: none; }
 li {

@@ -4,6 +4,7 @@ import ../rules/conditions { Winter }
 import ../rules/run { last_year }
 import ../state
 import ../words
+import ./slider { Slider }
 
 pub view Controls() {
   live shown = state.session.shown
@@ -71,13 +72,12 @@ view Timeline() {
         </li>
       }
     </ol>
-    <input
-      type="range"
+    <Slider
+      id="year"
       aria-label="Year"
-      min="0"
-      max={last_year}
-      value={Int(state.session.shown)}
-      on.input={state.go_to(value)}
+      current={state.session.shown}
+      most={last_year}
+      on.choose={state.go_to(value)}
     />
   </div>
 }

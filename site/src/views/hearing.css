@@ -8,7 +8,7 @@ header p, small, .sums { color: var(--muted-foreground); font-size: 0.82rem; }
 .funding { display: grid; grid-template-columns: 1fr auto; align-items: baseline; gap: 0.1rem; }
 .funding label { font-weight: 600; }
 .funding strong { font-size: 1.25rem; font-variant-numeric: tabular-nums; }
-.funding input, .funding small { grid-column: 1 / -1; width: 100%; }
+.funding :global(.slider), .funding small { grid-column: 1 / -1; width: 100%; }
 
 .proposal { display: grid; grid-template-columns: auto 1fr; align-items: baseline; gap: 0.2rem 0.6rem; }
 h3 { color: var(--town); font-size: 0.95rem; }

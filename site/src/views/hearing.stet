@@ -6,6 +6,7 @@ import ../state
 import ../words
 import ./petitions { Petitions }
 import ./priorities { Priorities }
+import ./slider { Slider }
 
 pub view Hearing() {
   live year = state.session.shown + 1
@@ -38,16 +39,14 @@ view Funding() {
   <div class="funding">
     <label for="budget">"Yearly budget"</label>
     <strong>{words.dollars(@budget)}</strong>
-    <input
+    <Slider
       id="budget"
-      type="range"
-      min="0"
-      max={most_budget}
-      step={budget_step}
       aria-valuetext={words.dollars(@budget)}
-      value={@budget}
-      on.pointerdown={state.pause()}
-      on.input={state.set_budget(value)}
+      current={@budget}
+      most={most_budget}
+      step={budget_step}
+      thumb_width={16.0}
+      on.choose={state.set_budget(value)}
     />
     <small>
       if @change < 0 { "A cut of {words.dollars(-@change)}. " }

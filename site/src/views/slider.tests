@@ -1,5 +1,5 @@
 // How the timeline and the budget answer a mouse and a finger.
-import test_tabs { BrowserTab, css }
+import test_tabs { BrowserTab, css, wait }
 import ../visits { cell_at, open_desktop, open_phone, played_run, slide, year_shown }
 
 with test_tabs
@@ -88,34 +88,40 @@ test "the marker can be dragged back from year 30, and the year beside it can be
 const swipes: List<List<(F64, F64)>> = [
   [(0.0, -60.0)],
   [(0.0, 60.0)],
-  [(0.0, 12.0)],
+  [(0.0, 20.0)],
   [(-35.0, -60.0)],
   [(9.0, 1.0), (9.0, 60.0)],
-  [(0.0, -40.0), (90.0, -40.0)],
+  [(0.0, -40.0), (-90.0, -40.0)],
 ]
 
 test "no swipe up or down from any control changes a decision or the year" {
   set_time_limit(5m)
-  stops = each(swipes)
+  panel = each(".controls", ".funding", ".priorities", ".petition:first-child", ".hearing footer")
   tab = phone_at_hearing()
   tab.tap("Count traffic")
   before = tab.texts(css(".clock, .hearing"))
-  for panel in [".controls", ".hearing"] {
-    controls = css("{panel} :is(button, input)")
-    for at, control in tab.bounding_boxes(controls) {
-      shares: List<F64> = if control.width > 200.0 { [0.15, 0.34, 0.7] } else { [0.5] }
-      for share in shares {
-        if panel == ".hearing" {
-          tab.scroll_by(css(".clock"), 0.0, tab.bounding_boxes(controls)[at].y - 400.0)
-        }
-
-        (box, frame) = (tab.bounding_boxes(controls)[at], tab.bounding_box(css(panel)))
-        (x, y) = (box.x - frame.x + box.width * share, box.y - frame.y + box.height / 2.0)
-        slide(tab, css(panel), x, y, stops)
-        expect tab.texts(css(".clock, .hearing")) == before and tab.address() == played_run
+  frame = tab.bounding_box(css(panel))
+  for box in tab.bounding_boxes(css("{panel} :is(button, input)")) {
+    // A wide control gets every kind of swipe, each from another place.
+    for at, stops in swipes[..if box.width > 200.0 { swipes.size } else { 1 }] {
+      if panel != ".controls" {
+        tab.scroll_by(css(".clock"), 0.0, tab.bounding_box(css(panel)).y - 300.0)
       }
+
+      x = box.x - frame.x + box.width * (0.2 + 0.14 * F64(at))
+      slide(tab, css(panel), x, box.y - frame.y + box.height / 2.0, stops)
+      expect tab.texts(css(".clock, .hearing")) == before and tab.address() == played_run
     }
   }
+}
+
+// The browser counts this as a tap, so it does press a button.
+test "a stroke up or down that's too short to scroll sets neither slider" {
+  tab = phone_at_hearing()
+  (x, y) = on_track(tab, 0.8)
+  slide(tab, track, x, y, [(0.0, 12.0)])
+  slide(tab, timeline, cell_at(tab, 25), 10.0, [(0.0, 12.0)])
+  expect budget(tab) == "$400,000" and year_shown(tab) == 10
 }
 
 test "wherever the marker is, a press goes to the year under it" {
@@ -147,4 +153,43 @@ test "wherever a drag starts, the year follows it, even off the timeline" {
 
     hand.lift(tab)
   }
+}
+
+test "a finger can drag the marker by just one year, however slowly" {
+  tab = phone_at_hearing()
+  tab.finger_down(timeline, cell_at(tab, 10), 10.0)
+  wait(2s)
+  tab.finger_move(timeline, cell_at(tab, 9), 10.0)
+  tab.finger_up()
+  expect year_shown(tab) == 9
+}
+
+test "a tap or a click sets the budget, unless it's on the thumb, and then the keys do too" {
+  tab = phone_at_hearing()
+  hand = each(Hand.all)
+  for (share, amount) in [
+    (0.355, "$400,000"), (0.01, "$0"), (0.99, "$1,200,000"), (0.8, "$975,000"),
+  ] {
+    (x, y) = on_track(tab, share)
+    if hand == :finger {
+      slide(tab, track, x, y, [])
+    } else {
+      tab.point_at(track, x, y)
+      tab.pointer_down()
+      tab.pointer_up()
+    }
+
+    expect budget(tab) == amount
+  }
+
+  tab.press("left")
+  expect budget(tab) == "$950,000" and tab.value("Yearly budget") == "950000"
+}
+
+test "the keys move the timeline on from where it was dragged" {
+  hand = each(Hand.all)
+  tab = open_for(hand, "/")
+  drag(tab, hand, cell_at(tab, 0), cell_at(tab, 5))
+  tab.press("right")
+  expect year_shown(tab) == 6
 }

@@ -1,0 +1,115 @@
+// A slider that a swipe can scroll past. The browser's own takes a value as soon as a finger lands
+// on it, so here it only has the keys, and a cover over it has the pointer.
+import ../state
+
+// A tap may wobble this far.
+const tap_pixels = 4.0
+
+// A finger that has gone this far up or down is scrolling.
+const scroll_pixels = 10.0
+
+// Up to 15 pixels, the browser may still take a finger for scrolling, so a drag waits for more.
+const drag_pixels = 16.0
+
+// A finger is `unsure` until it has shown which way it's going.
+type Grip = loose | unsure(landing: PointerEvent) | dragging(pointer: Int)
+
+// Without a `thumb_width`, the track has an equal cell for each value, and the thumb fills one.
+pub view Slider(
+  id: HtmlName,
+  current: Int,
+  most: Int,
+  step: Int = 1,
+  thumb_width: F64? = none,
+  on.choose: Int,
+  ...input,
+) {
+  var grip = Grip.loose
+
+  fn thumb_of(track: PointerEvent) -> F64 { thumb_width else track.width / F64(most / step + 1) }
+
+  fn follow(pointer: PointerEvent) {
+    thumb = thumb_of(pointer)
+    share = (pointer.x - thumb / 2.0) / (pointer.width - thumb)
+    chosen = (share * F64(most / step)).round().to_int_clamped(0, most / step) * step
+    if chosen != current { on.choose(chosen) }
+  }
+
+  // A press on the thumb only takes hold of it.
+  fn press(pointer: PointerEvent) {
+    Window.focus(id)
+    thumb = thumb_of(pointer)
+    left = (pointer.width - thumb) * F64(current) / F64(most)
+    if not (left <= pointer.x < left + thumb) { follow(pointer) }
+  }
+
+  fn land(pointer: PointerEvent) {
+    if pointer.button != 0 { return }
+    state.pause()
+    if pointer.touch or pointer.pen {
+      @grip = :unsure(pointer)
+    } else {
+      @grip = :dragging(pointer.id)
+      press(pointer)
+    }
+  }
+
+  fn move(pointer: PointerEvent) {
+    if @grip is :unsure(landing) and landing.id == pointer.id {
+      (across, down) = travel(landing, pointer)
+      if down > scroll_pixels and down >= across {
+        @grip = :loose
+      } else if across > drag_pixels {
+        @grip = :dragging(pointer.id)
+        Window.focus(id)
+      }
+    }
+
+    if @grip == :dragging(pointer.id) { follow(pointer) }
+  }
+
+  // A short drag only counts once it's over.
+  fn lift(pointer: PointerEvent) {
+    if @grip is :unsure(landing) {
+      (across, down) = travel(landing, pointer)
+      if across <= max(down, tap_pixels) { return }
+      follow(pointer)
+    }
+
+    @grip = :loose
+  }
+
+  // A tap waits for its click, since a touch that only stops the page from coasting has none.
+  fn click(pointer: PointerEvent) {
+    if @grip is :unsure(_) { press(pointer) }
+    @grip = :loose
+  }
+
+  <div class="slider">
+    <input
+      id={id}
+      type="range"
+      min="0"
+      max={most}
+      step={step}
+      value={current}
+      on.input={on.choose(value)}
+      ...
+    />
+    <div
+      class="cover"
+      role="presentation"
+      on.pointerdown={land(event)}
+      on.pointermove={move(event)}
+      on.pointerup={lift(event)}
+      on.pointercancel={@grip = :loose}
+      on.click={click(event)}
+      on.mousedown.prevent={}
+    ></div>
+  </div>
+}
+
+// How far a finger has gone, sideways and up or down.
+fn travel(from: PointerEvent, to: PointerEvent) -> (F64, F64) {
+  ((to.client_x - from.client_x).abs(), (to.client_y - from.client_y).abs())
+}
