@@ -1,5 +1,6 @@
 import test_tabs { css, open_tab, wait }
 import ../reference { usual_run }
+import ../visits { open_desktop, played_run, year_shown }
 
 with test_tabs
 
@@ -138,4 +139,17 @@ test "after a cut and a grant, the books show just what the hearing said would b
   expect [row[0], row[1], row[2], row[4]] == ["2", "$325,000", promised[0], promised[1]]
   expect tab.count(css(".town-upkeep [data-work='2']")) == 1
   expect tab.count(css(".town-worst_first [data-work='2']")) == 0
+}
+
+test "a double click on Adopt stops at a change that was left at the next hearing" {
+  tab = open_desktop(played_run)
+  tab.type("Year", "10")
+  tab.click("Seal with what's left")
+  tab.press("b")
+  tab.double_click("Adopt the plan for year 10")
+  expect year_shown(tab) == 10 and tab.address() == played_run
+  expect tab.has_text(css(".hearing .warning"), "replaces the run from year 11 on")
+  wait(2s)
+  tab.click("Adopt the plan for year 11")
+  expect tab.address() == "/?run=7" + "-400000".repeat(10) + "-400000s"
 }
