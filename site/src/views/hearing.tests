@@ -153,3 +153,46 @@ test "a double click on Adopt stops at a change that was left at the next hearin
   tab.click("Adopt the plan for year 11")
   expect tab.address() == "/?run=7" + "-400000".repeat(10) + "-400000s"
 }
+
+// Not every browser counts a second tap as a double one, so quick presses are tried too.
+type Twice = double_click | clicks | taps | keys
+
+test "a quick second press of Adopt runs the next year just if no change was left there" {
+  set_time_limit(5m)
+  (twice, played) = (each(Twice.all), each(1, 3))
+  tab = open_desktop("/")
+  for change in ["nothing", "budget", "choice", "grant", "taken back"] {
+    tab.visit("/?run=7" + "-400000".repeat(played))
+    tab.type("Year", "1")
+    match change {
+      "budget" => tab.type("Yearly budget", "0")
+      "choice" => tab.click("Count traffic")
+      "grant" => tab.click("Grant 300 Orchard St")
+      "taken back" => for amount in ["0", "400000"] { tab.type("Yearly budget", amount) }
+      else => {}
+    }
+
+    tab.type("Year", "0")
+    adopt = css(".hearing .primary")
+    if twice == :double_click { tab.double_click(adopt) }
+    for _ in 0..2 {
+      match twice {
+        :double_click => {}
+        :clicks => tab.click(adopt)
+        :taps => tab.tap(adopt)
+        :keys => tab.press_in(adopt, "enter")
+      }
+
+      wait(300ms)
+    }
+
+    is_changed = change is not ("nothing" | "taken back")
+    expect year_shown(tab) == if is_changed { 1 } else { 2 }
+    expect tab.address() == "/?run=7" + "-400000".repeat(max(played, year_shown(tab)))
+
+    // A press that comes later does adopt it.
+    wait(1s)
+    tab.click(adopt)
+    expect year_shown(tab) == if is_changed { 2 } else { 3 }
+  }
+}
