@@ -92,6 +92,10 @@ pub fn Session.decision(self) -> Decision {
   }
 
   if @drafts.get(@shown) is some(draft) { return draft }
+  @unchanged_decision()
+}
+
+fn Session.unchanged_decision(self) -> Decision {
   if @run.years.get(@shown) is some(played) { return played.decision }
   Decision { budget: @standing_budget(), choices: @latest_year()?.decision.choices else Choices {} }
 }
@@ -126,6 +130,13 @@ pub fn Session.is_held(self) -> Bool {
   claim result == (@would_replace_years() and not @is_confirmed)
 
   not @is_confirmed and @would_replace_years()
+}
+
+// She has come back to a change that she made earlier, whether or not its year has been played.
+pub fn Session.has_left_change(self) -> Bool {
+  claim @shown == @run.years.size or result == @is_held()
+
+  not @is_confirmed and @decision() != @unchanged_decision()
 }
 
 pub fn Session.can_step(self) -> Bool {
