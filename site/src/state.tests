@@ -1,0 +1,44 @@
+// The notice and the Undo that come with replacing played years.
+import test_tabs { BrowserTab, css, open_tab, wait }
+import ./visits { cell_at, open_desktop, open_phone, played_run, slide, year_shown }
+
+with test_tabs
+
+const timeline = css(".timeline")
+const notice = css(".toast")
+
+test "on a phone, replaced years get a notice, whose Undo brings them back with the change waiting" {
+  tab = open_phone(played_run)
+  tab.type("Year", "10")
+  tab.tap("Count traffic")
+  slide(tab, timeline, cell_at(tab, 25), 10.0, [(0.0, 120.0)])
+  tab.tap("Next year")
+  expect tab.address() == "/?run=7" + "-400000".repeat(10) + "-400000t"
+  expect tab.texts(notice) == ["Years 11 to 30 were replaced. Undo"]
+  box = tab.bounding_box(notice)
+  expect box.x >= 0.0
+    and box.x + box.width <= 375.0
+    and box.y >= 0.0
+    and box.y + box.height <= 667.0
+  tab.tap("Undo")
+  expect tab.is_visible("Year 11 budget hearing") and tab.is_checked("Count traffic")
+  expect tab.is_disabled("Next year") and tab.address() == played_run
+  tab.tap("Keep the year as it was played")
+  tab.type("Year", "30")
+  expect tab.texts(css(".town dl > div:first-child dd")) == ["67", "31"]
+}
+
+test "a drag through many years has one notice, and one Undo" {
+  set_time_limit(2m)
+  tab = open_desktop(played_run)
+  tab.type("Year", "10")
+  tab.click("Count traffic")
+  tab.point_at(timeline, cell_at(tab, 10), 10.0)
+  tab.pointer_down()
+  for year in 11..=25 { tab.point_at(timeline, cell_at(tab, year), 10.0) }
+
+  tab.pointer_up()
+  expect year_shown(tab) == 25 and tab.count(notice) == 1
+  tab.click("Undo")
+  expect year_shown(tab) == 10 and tab.address() == played_run
+}
