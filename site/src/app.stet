@@ -3,6 +3,7 @@ import site
 import widgets/toasts { ToastList }
 import widgets/tooltips { Tooltips }
 import ./keys { KeyHints }
+import ./rules/run { Run }
 import ./state
 import ./views/controls { Controls }
 import ./views/hearing { Hearing }
@@ -14,6 +15,9 @@ import ./views/trends { Trends }
 import ./views/verdict { Verdict }
 
 const config = site.Config { base: "./" }
+
+// No handler, key or task replaces played years without a notice that offers Undo.
+claim before Run.rewind_to(_, _) { toasts.show_with_button called }
 
 view Page() {
   <div on.keydown={keys.press(event)}>

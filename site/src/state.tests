@@ -42,3 +42,51 @@ test "a drag through many years has one notice, and one Undo" {
   tab.click("Undo")
   expect year_shown(tab) == 10 and tab.address() == played_run
 }
+
+type WayForward = next_year | key | run | jump | adopt
+
+fn go_forward(tab: BrowserTab, way: WayForward) {
+  match way {
+    :next_year => if tab.is_enabled("Next year") { tab.click("Next year") }
+    :key => tab.press("n")
+    :run => {
+      tab.press("p")
+      wait(1500ms)
+      if tab.is_visible("Pause") { tab.click("Pause") }
+    }
+    :jump => tab.type("Year", "{year_shown(tab) + 3}")
+    :adopt => tab.click(css(".hearing .primary"))
+  }
+}
+
+type Few = Int where 0 <= it <= 4
+
+// She goes to a year, may change it, may leave and come back, and then goes forward.
+data Visit { year: Few, is_changed: Bool, is_left: Bool, way: WayForward, is_undone: Bool }
+
+type Visits = List<Visit> where 1 <= it.size <= 4
+
+test "there's a notice just when played years go, and its Undo brings them all back" (
+  visits: Visits,
+) {
+  set_time_limit(2m)
+  tab = open_tab("/?run=7-400000-250000-75000-900000")
+  for visit in visits {
+    tab.type("Year", "0")
+    tab.type("Year", "{visit.year}")
+    if visit.is_changed { tab.click("Count traffic") }
+    if visit.is_left and year_shown(tab) > 0 {
+      for key in ["b", "n"] { tab.press(key) }
+    }
+
+    wait(11s)
+    (address, hearing) = (tab.address(), tab.texts(css(".hearing")))
+    go_forward(tab, visit.way)
+    is_kept = "{tab.address()}-".starts_with("{address}-")
+    expect tab.count(notice) == if is_kept { 0 } else { 1 }
+    if is_kept or not visit.is_undone { continue }
+    tab.click("Undo")
+    expect tab.address() == address and tab.texts(css(".hearing")) == hearing
+    expect tab.is_disabled("Run") and tab.is_disabled("Next year")
+  }
+}
