@@ -79,6 +79,11 @@ main {
   background: var(--panel);
 }
 
+/* In their usual corner, the notices would cover the hearing's Adopt button and take its next press. */
+@media (min-width: 1081px) {
+  .toasts { --toasts-inset: auto auto 1rem 1rem; }
+}
+
 @media (max-width: 1080px) {
   main { grid-template: "towns" "key" "hearing" "trends" "papers" / minmax(0, 1fr); }
 }

@@ -16,8 +16,8 @@ import ./views/verdict { Verdict }
 
 const config = site.Config { base: "./" }
 
-// No handler, key or task replaces played years without a notice that offers Undo.
-claim before Run.rewind_to(_, _) { toasts.show_with_button called }
+// No handler, key or task replaces played years but by move_to, which offers an Undo.
+claim never uses Run.rewind_to except [state.move_to]
 
 view Page() {
   <div on.keydown={keys.press(event)}>

@@ -9,6 +9,7 @@ import ./rules/link
 import ./rules/requests { Request, requests_after }
 import ./rules/run { Budget, Run }
 import ./rules/session { Session }
+import ./words
 
 const first_seed = 7
 
@@ -35,7 +36,7 @@ pub fn pause() { @is_playing = false }
 
 // Playing from the end shows the same years again.
 pub fn toggle_playing() {
-  if @session.is_at_end() { @session.go_to(0) }
+  if @session.is_at_end() { move_to(0) }
   @is_playing = not @is_playing
 }
 
@@ -43,13 +44,24 @@ pub fn toggle_speed() { @is_fast = not @is_fast }
 
 pub fn go_to(years: Int) {
   pause()
+  move_to(years)
+}
+
+// Every move through the years comes here, so that none replaces played years without a notice.
+fn move_to(years: Int) {
+  claim if (old @session).way_back_from(years) is some(before) { offer_undo(kept: before) called }
+
+  way_back = @session.way_back_from(years)
   @session.go_to(years)
+  if way_back is some(kept) {
+    offer_undo(kept, words.replaced(kept.shown + 1, kept.run.years.size))
+  }
 }
 
 pub fn adopt() {
   pause()
   @session.confirm()
-  @session.step()
+  move_to(@session.shown + 1)
 }
 
 pub fn set_budget(budget: Budget) {
@@ -80,21 +92,25 @@ pub fn close_street() { @open_street = none }
 task play {
   run while @is_playing
 
-  @session.step()
+  move_to(@session.shown + 1)
   while @session.can_step() {
     await sleep(if @is_fast { 400ms } else { 1400ms })
-    @session.step()
+    move_to(@session.shown + 1)
   }
 
   pause()
 }
 
+pub fn start_over(seed: Seed, notice: Text) {
+  offer_undo(switch_to(Session(Run(seed, atlas.starting_town), atlas.usual_budget)), notice)
+}
+
 // The old run can be had back for as long as the toast shows. An Undo replaces a run too, so it
 // gets a toast of its own.
-pub action start_over(seed: Seed, notice: Text) {
+action offer_undo(kept: Session, notice: Text) {
   overlap if running
 
-  var replaced = switch_to(Session(Run(seed, atlas.starting_town), atlas.usual_budget))
+  var replaced = kept
   var news = notice
   while await toasts.show_with_button(news, "Undo") {
     replaced = switch_to(replaced)

@@ -14,7 +14,7 @@ test "on a phone, replaced years get a notice, whose Undo brings them back with 
   slide(tab, timeline, cell_at(tab, 25), 10.0, [(0.0, 120.0)])
   tab.tap("Next year")
   expect tab.address() == "/?run=7" + "-400000".repeat(10) + "-400000t"
-  expect tab.texts(notice) == ["Years 11 to 30 were replaced. Undo"]
+  expect tab.texts(notice) == ["Years 11 to 30 were replaced. Undo ×"]
   box = tab.bounding_box(notice)
   expect box.x >= 0.0
     and box.x + box.width <= 375.0
@@ -59,34 +59,62 @@ fn go_forward(tab: BrowserTab, way: WayForward) {
   }
 }
 
-type Few = Int where 0 <= it <= 4
+// A change that's `left` is one that she has gone away from, and come back to.
+type Change = unchanged | fresh | left
 
-// She goes to a year, may change it, may leave and come back, and then goes forward.
-data Visit { year: Few, is_changed: Bool, is_left: Bool, way: WayForward, is_undone: Bool }
-
-type Visits = List<Visit> where 1 <= it.size <= 4
-
-test "there's a notice just when played years go, and its Undo brings them all back" (
-  visits: Visits,
-) {
+test "there's a notice just when played years go, and its Undo brings them all back" {
   set_time_limit(2m)
-  tab = open_tab("/?run=7-400000-250000-75000-900000")
-  for visit in visits {
-    tab.type("Year", "0")
-    tab.type("Year", "{visit.year}")
-    if visit.is_changed { tab.click("Count traffic") }
-    if visit.is_left and year_shown(tab) > 0 {
+  (way, change) = (each(WayForward.all), each(Change.all))
+  tab = open_tab("/")
+  for year in [1, 3, 4] {
+    tab.visit("/?run=7-400000-250000-75000-900000")
+    tab.type("Year", "{year}")
+    if change != :unchanged { tab.click("Count traffic") }
+    if change == :left {
       for key in ["b", "n"] { tab.press(key) }
     }
 
-    wait(11s)
     (address, hearing) = (tab.address(), tab.texts(css(".hearing")))
-    go_forward(tab, visit.way)
+    go_forward(tab, way)
     is_kept = "{tab.address()}-".starts_with("{address}-")
+    expect is_kept == (year == 4 or change == :unchanged or (change == :left and way != :adopt))
     expect tab.count(notice) == if is_kept { 0 } else { 1 }
-    if is_kept or not visit.is_undone { continue }
+    if is_kept { continue }
+    replacement = tab.address()
     tab.click("Undo")
     expect tab.address() == address and tab.texts(css(".hearing")) == hearing
     expect tab.is_disabled("Run") and tab.is_disabled("Next year")
+
+    // That replaced played years too.
+    tab.click("Undo")
+    expect tab.address() == replacement
   }
+}
+
+test "Undo pauses a run, and the changes to later years come back too" {
+  tab = open_tab("/?run=7-400000-250000-75000")
+  tab.type("Yearly budget", "0")
+  tab.type("Year", "1")
+  tab.click("Count traffic")
+  tab.click("Run")
+  wait(9s)
+  tab.click("Undo")
+  wait(1m)
+  expect year_shown(tab) == 1 and tab.is_visible("Run")
+  tab.click("Keep the year as it was played")
+  tab.type("Year", "4")
+  expect tab.address() == "/?run=7-400000-250000-75000-0"
+}
+
+test "the notice lasts ten seconds, and then for as long as the pointer is on it" {
+  tab = open_tab("/?run=7-400000")
+  tab.type("Year", "0")
+  tab.click("Count traffic")
+  tab.click("Next year")
+  wait(9900ms)
+  expect tab.texts(notice) == ["Year 1 was replaced. Undo ×"]
+  is_pointed_at = each(false, true)
+  if is_pointed_at { tab.hover("Undo") }
+  wait(if is_pointed_at { 1m } else { 200ms })
+  expect tab.count(notice) == if is_pointed_at { 1 } else { 0 }
 }

@@ -68,6 +68,13 @@ pub fn news(conditions: Conditions) -> Text {
 expect news(Conditions { winter: :hard, traffic: 98, truck_road: "Elm St", dug_up: [4] })
   == "Hard winter, traffic 2% below the start, trucks detoured along Elm St, and 1 street dug up by utilities."
 
+pub fn replaced(first_year: Int, last_year: Int) -> Text {
+  if first_year == last_year { return "Year {first_year} was replaced." }
+  "Years {first_year} to {last_year} were replaced."
+}
+
+expect replaced(30, 30) == "Year 30 was replaced."
+
 // Such as "12 seals, 1 rebuild".
 pub fn work(jobs: [Job]) -> Text {
   if jobs.is_empty() { return "No work" }

@@ -234,6 +234,9 @@ pub fn Session.go_to(edit self, years: Int) {
   claim @run.years[..old @shown] == (old @run.years)[..old @shown]
   claim if old @shown < years and (old self).can_step() { (old self).was_adopted_in(@run) }
 
+  // There's a way back just when played years are lost.
+  claim ((old self).way_back_from(years) is none) == (old @run.years).is_prefix_of(@run.years)
+
   target = years.clamp(0, last_year)
   if target < @shown {
     @shown = Size(target)
@@ -248,6 +251,16 @@ pub fn Session.go_to(edit self, years: Int) {
 
     @step()
   }
+}
+
+// What an Undo has to bring back if she goes to `years`. It's none if no played year would be lost.
+pub fn Session.way_back_from(self, years: Int) -> Session? {
+  claim if result is some(kept) {
+    kept.run == @run and kept.shown == @shown and kept.drafts == @drafts and kept.is_held()
+  }
+
+  if years <= @shown or not @can_step() or not @would_replace_years() { return none }
+  Session { ..self, is_confirmed: false }
 }
 
 proof fn runs_as_proposed(session: Session, run: Run) {

@@ -152,6 +152,10 @@ test "a double click on Adopt stops at a change that was left at the next hearin
   wait(2s)
   tab.click("Adopt the plan for year 11")
   expect tab.address() == "/?run=7" + "-400000".repeat(10) + "-400000s"
+
+  // The notice leaves the button free for the next year.
+  expect tab.has_text(css(".toast"), "Years 11 to 30 were replaced.")
+  expect not tab.bounding_box(css(".toast")).overlaps(tab.bounding_box(css(".hearing")))
 }
 
 // Not every browser counts a second tap as a double one, so quick presses are tried too.
