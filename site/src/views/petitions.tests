@@ -1,4 +1,4 @@
-import test_tabs { css, open_tab, wait }
+import test_tabs { BrowserTab, css, open_tab, wait }
 
 with test_tabs
 
@@ -88,4 +88,26 @@ test "a request can't be granted while no treatment suits the last inspection" {
   expect tab.texts(css(".prospect"))[1]
     == "Inspected at 60 (fair), 3 years ago. It can't take a fourth coat, and wasn't yet bad enough to repave."
   expect tab.is_visible("Grant 500 Depot Ave") and not tab.is_visible("Grant 400 Birch Ave")
+}
+
+test "a request that pushes out none of the year's work says whose savings it spends" {
+  tab = open_tab("/")
+  tab.type("Year", "6")
+  (first, second) = ("100 Mill Rd", "600 Mill Rd")
+  expect prospect(tab, first)
+    == "Rebuild for $295,680. It would spend money that's being saved for 300 School St. This year the town would save $51,009 instead of $346,689."
+  expect prospect(tab, second)
+    == "Rebuild for $330,960. It would spend money that's being saved for 300 School St. This year the town would save $15,729 instead of $346,689."
+  tab.click("Grant 100 Mill Rd")
+  expect prospect(tab, first)
+    == "Rebuild for $295,680. Granted. It spends money that was being saved for 300 School St. This year the town saves $51,009 instead of $346,689."
+  expect prospect(tab, second) == "Rebuild for $330,960. The town is $187,819 short."
+  tab.click("Withdraw 100 Mill Rd")
+  tab.type("Year", "10")
+  expect prospect(tab, "100 Ridge Rd") == "Rebuild for $302,610. It would push out 1 rebuild."
+}
+
+fn prospect(tab: BrowserTab, street: Str) -> Text {
+  at = tab.texts(css(".who .link")).find(street) else panic("{street} has a request")
+  tab.texts(css(".prospect"))[at]
 }
