@@ -71,6 +71,9 @@ pub fn prospect_of(street: StreetId, town: Town, decision: Decision) -> Prospect
   claim if result is :affordable(_, _) { accepted.has(street) }
   claim if result is :too_dear(_, _) { not accepted.has(street) }
 
+  // No grant is free, so one that's said to cost other work has some work to name.
+  claim if result is :affordable(_, displaced) { not displaced.is_empty() }
+
   // A raise of the shortfall gets it paid, and no smaller raise does.
   claim if result is :too_dear(_, shortfall) {
     is_least_raise(shortfall, street, town.streets, asked, money)
