@@ -5,7 +5,7 @@ import ./rules/choices { Choices }
 import ./rules/conditions { Seed }
 import ./rules/figures { standing }
 import ./rules/plan { Policy }
-import ./rules/requests { requests_after }
+import ./rules/requests { prospect_of, requests_after }
 import ./rules/run { Budget, Decision, Run, most_budget }
 
 test "on the usual budget, upkeep ends well ahead whatever the winters" (seed: Seed) {
@@ -135,6 +135,33 @@ test "an auditor who goes down Sealbury's list pays for the same jobs" (
     }
 
     expect plan.funded().map(job => job.street) == paid and year.upkeep.after.savings == left
+  }
+}
+
+test "a request that's said to be paid from savings is, when the year is run both ways" (
+  seed: Seed,
+  hearings: Hearings,
+) {
+  var run = Run(seed, atlas.starting_town)
+  for year in play(seed, thirty_of(hearings)).years {
+    (passed, decision) = (run.years.size, year.decision)
+    for request in requests_after(run, passed) {
+      prospect = prospect_of(request.street, year.upkeep.before, decision)
+      :from_savings(job, next, saved_without, saved_with) = prospect else continue
+      others = decision.granted.filter(id => id != request.street)
+      var refused = run, granted = run
+      refused.advance(Decision { ..decision, granted: others })
+      granted.advance(Decision { ..decision, granted: decision.granted + [request.street] })
+      for (outcome, saved) in [(refused, saved_without), (granted, saved_with)] {
+        plan = outcome.years[passed].upkeep.plan
+        expect outcome.town(:upkeep, passed + 1).savings == saved
+        expect plan.queue.first_where(it => not plan.funded().has(it)) == next
+      }
+
+      expect saved_without - saved_with == job.cost()
+    }
+
+    run.advance(decision)
   }
 }
 

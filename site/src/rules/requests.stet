@@ -48,11 +48,13 @@ fn next_requests(earlier: [Request], town: Town, edit rng: random.Rng) -> List<R
 
 fn is_bad(town: Town, street: StreetId) -> Bool { town.streets[street].pavement.grade().is_bad() }
 
-// Where a request stands. `displaced` has the work that's only funded without it.
+// Where a request stands. `displaced` has the work that's only funded without it. If there's no
+// such work, it's paid from what the town was saving for `next`, the first unpaid job in line.
 pub type Prospect =
   | nothing_suits
   | planned(job: Job)
   | affordable(job: Job, displaced: List<Job>)
+  | from_savings(job: Job, next: Job, saved_without: Int, saved_with: Int)
   | too_dear(job: Job, shortfall: Int)
 
 pub fn prospect_of(street: StreetId, town: Town, decision: Decision) -> Prospect {
@@ -63,12 +65,12 @@ pub fn prospect_of(street: StreetId, town: Town, decision: Decision) -> Prospect
   // The work that a resident is offered suits her street's last inspection too.
   claim match result {
     :nothing_suits => quote(town.streets, street) == 0
-    :planned(job) | :affordable(job, _) | :too_dear(job, _) =>
+    :planned(job) | :affordable(job, _) | :from_savings(job, _, _, _) | :too_dear(job, _) =>
       job.street == street and job.is_sound(town.streets)
   }
 
   // A request is only called affordable if granting it gets it paid, and too dear if it doesn't.
-  claim if result is :affordable(_, _) { accepted.has(street) }
+  claim if result is :affordable(_, _) | :from_savings(_, _, _, _) { accepted.has(street) }
   claim if result is :too_dear(_, _) { not accepted.has(street) }
 
   // No grant is free, so one that's said to cost other work has some work to name.
@@ -88,7 +90,11 @@ pub fn prospect_of(street: StreetId, town: Town, decision: Decision) -> Prospect
   granted = town.propose(:upkeep, decision.budget, decision.granted + [street], decision.choices)
   if granted.funded_job(street) is none { return :too_dear(job, raise_for(job, town, decision)) }
 
-  :affordable(job, refused.funded().filter(other => granted.funded_job(other.street) is none))
+  displaced = refused.funded().filter(other => granted.funded_job(other.street) is none)
+  if not displaced.is_empty() { return :affordable(job, displaced) }
+
+  // The request went unpaid without a grant, so the money did stop somewhere.
+  :from_savings(job, refused.queue[refused.reach], refused.left_over(), granted.left_over())
 }
 
 spec fn is_least_raise(

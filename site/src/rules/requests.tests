@@ -11,6 +11,7 @@ fn outlook(street: StreetId, budget: Int, granted: List<StreetId> = []) -> Text 
     :nothing_suits => "nothing suits"
     :planned(_) => "planned"
     :affordable(_, displaced) => "displaces {displaced.map(job => "{job.street}").join(" ")}"
+    :from_savings(_, next, without, saved) => "saves {saved} of {without} for {next.street}"
     :too_dear(_, shortfall) => "short by {shortfall}"
   }
 }
@@ -18,6 +19,21 @@ fn outlook(street: StreetId, budget: Int, granted: List<StreetId> = []) -> Text 
 test "a request names the work that it would push out, before and after it's granted" {
   expect outlook(0, 110_000) == "displaces 2 1"
   expect outlook(0, 110_000, granted: [0]) == "displaces 2 1"
+}
+
+test "a request that's paid from savings names the first unpaid job, before and after it's granted" {
+  // A $42,000 repaving of a main road heads the line, ahead of a $13,000 overlay.
+  town = Town { streets: [waiting_street(:arterial, 300, 0), side_street(400)] }
+  grants: List<List<StreetId>> = [[], [1]]
+  decision = Decision {
+    budget: 41_000,
+    granted: each(grants),
+    choices: Choices { counts_traffic: true },
+  }
+
+  :from_savings(_, next, without, saved) =
+    prospect_of(1, town, decision) else panic("it has no rival")
+  expect (next.street, without, saved) == (0, 41_000, 28_000)
 }
 
 test "a request that's in the plan needs no grant, until another pushes it out" {
@@ -102,6 +118,7 @@ test "what a resident is told comes true" (thousands: u8, granted: List<Few>, st
       expect displaced.map(job => job.street).sorted()
         == if_refused.filter(id => not if_granted.has(id))
     }
+    :from_savings(_, _, _, _) => panic("each of these jobs costs more than those ahead of it")
     :too_dear(_, shortfall) => {
       expect shortfall > 0 and not if_granted.has(street)
       enough = grant.budget + shortfall

@@ -31,7 +31,7 @@ view Petition(number: Int, request: Request) {
     </p>
     <q>{residents.speech(request)}</q>
     <p class="prospect">{describe(request, @prospect, @is_granted)}</p>
-    if @is_granted or @prospect is :affordable(_, _) {
+    if @is_granted or @prospect is :affordable(_, _) | :from_savings(_, _, _, _) {
       label = if @is_granted { "Withdraw" } else { "Grant" }
       <button
         class="small"
@@ -57,8 +57,17 @@ fn describe(request: Request, prospect: Prospect, is_granted: Bool) -> Text {
     }
     :affordable(job, displaced) => {
       verb = if is_granted { "Granted. It pushes" } else { "It would push" }
-      losers = if displaced.is_empty() { "nothing" } else { words.work(displaced) }
-      "{words.price(job)} {verb} out {losers}."
+      "{words.price(job)} {verb} out {words.work(displaced)}."
+    }
+    :from_savings(job, next, saved_without, saved_with) => {
+      (spends, saves) = if is_granted {
+        ("Granted. It spends money that was", "saves")
+      } else {
+        ("It would spend money that's", "would save")
+      }
+
+      "{words.price(job)} {spends} being saved for {blocks[next.street].name}. This year the town "
+        + "{saves} {words.dollars(saved_with)} instead of {words.dollars(saved_without)}."
     }
   }
 }
