@@ -1,4 +1,4 @@
-import test_tabs { css, open_tab }
+import test_tabs { becomes_true, css, open_tab, wait }
 import ../map/atlas { blocks }
 import ../reference { usual_run }
 
@@ -93,4 +93,28 @@ test "a failed street is drawn with potholes and cracks, until it's rebuilt" {
   tab.click("Next year")
   expect tab.attribute(css("{street} .potholes"), "d") == ""
   expect tab.attribute(css("{street} .cracks"), "d") == ""
+}
+
+const tooltip = css("[role=tooltip]")
+
+test "a street's tooltip keeps up as the years run, and when the maps are switched" {
+  set_time_limit(2m)
+  tab = open_tab("/")
+  street = css(".town-worst_first [data-tip^='300 Main St']")
+  tab.click("Run")
+  tab.hover(street)
+  for (year, score) in [(1, "91 (excellent)"), (12, "40 (poor)"), (16, "2 (failed)")] {
+    expect becomes_true(30s, () => tab.texts(css(".clock strong")) == ["{year}"])
+    wait(500ms)
+    expect tab.texts(tooltip) == ["300 Main St: {score}"]
+  }
+
+  tab.type("Year", "11")
+  tab.hover(css("h1"))
+  tab.hover(street)
+  wait(500ms)
+  expect tab.texts(tooltip) == ["300 Main St: 57 (fair)"]
+  tab.press("i")
+  wait(500ms)
+  expect tab.texts(tooltip).all(tip => tip == "300 Main St: 70 (good)")
 }
