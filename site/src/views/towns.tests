@@ -118,3 +118,44 @@ test "a street's tooltip keeps up as the years run, and when the maps are switch
   wait(500ms)
   expect tab.texts(tooltip).all(tip => tip == "300 Main St: 70 (good)")
 }
+
+// The ways in which a map can change under a pointer that's resting on it.
+type Unattended = run | fast_run | keys | undo
+
+test "a tooltip never disagrees with its street, however the map changes" {
+  set_time_limit(2m)
+  (way, policy) = (each(Unattended.all), each(Policy.all))
+  tab = open_tab("/?run=7" + "-400000".repeat(9))
+  street = css(".town-{policy.name} [data-tip^='300 Main St']")
+  match way {
+    :run => tab.click("Run")
+    :fast_run => for button in ["Fast", "Run"] { tab.click(button) }
+    :keys => {}
+    :undo => for button in ["New winters", "Next year"] { tab.click(button) }
+  }
+
+  tab.hover(street)
+  expect becomes_true(2s, () => tab.count(tooltip) == 1)
+  keys: List<Text> = match way {
+    :keys => ["n", "i", "b", "i"]
+    :undo => ["F8", "enter"]
+    else => []
+  }
+
+  first = tab.attribute(street, "data-tip")
+  var has_changed = false
+  always(
+    () => tab.texts(tooltip).all(tip => tip == tab.attribute(street, "data-tip")),
+    () => {
+      for key in keys {
+        tab.press(key)
+        wait(500ms)
+        has_changed = has_changed or tab.attribute(street, "data-tip") != first
+      }
+
+      wait(3s)
+    },
+  )
+
+  expect has_changed or tab.attribute(street, "data-tip") != first
+}
