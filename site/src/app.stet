@@ -31,7 +31,8 @@ view Page() {
     </main>
     <KeyHints/>
     if state.open_street is some(id) { <StreetFile id={id}/> }
-    <Tooltips/>
+    // A tip is only read when it appears, so the one that shows goes when the maps change.
+    <Tooltips key={(state.written_run, state.session.shown, state.lens)}/>
     <ToastList/>
   </div>
 }

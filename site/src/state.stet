@@ -126,7 +126,7 @@ fn switch_to(take next: Session) -> Session {
 
 fn linked_run() -> Run? { link.read_run(try router.query("run"), atlas.starting_town) }
 
-live written_run = link.write(@session.run)
+pub live written_run = link.write(@session.run)
 
 // The address always has the run, so that a reload keeps it and a link shares it.
 task keep_address {

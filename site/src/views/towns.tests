@@ -97,14 +97,16 @@ test "a failed street is drawn with potholes and cracks, until it's rebuilt" {
 
 const tooltip = css("[role=tooltip]")
 
-test "a street's tooltip keeps up as the years run, and when the maps are switched" {
+test "a street's tooltip goes when the map changes, and has the new score when it's pointed at again" {
   set_time_limit(2m)
   tab = open_tab("/")
   street = css(".town-worst_first [data-tip^='300 Main St']")
   tab.click("Run")
-  tab.hover(street)
   for (year, score) in [(1, "91 (excellent)"), (12, "40 (poor)"), (16, "2 (failed)")] {
     expect becomes_true(30s, () => tab.texts(css(".clock strong")) == ["{year}"])
+    expect tab.count(tooltip) == 0
+    tab.hover(css(".town-worst_first [data-tip^='400 Main St']"))
+    tab.hover(street)
     wait(500ms)
     expect tab.texts(tooltip) == ["300 Main St: {score}"]
   }
