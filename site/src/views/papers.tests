@@ -222,3 +222,18 @@ test "whatever a cell of the list shows, searching for it finds that street" {
   wait(1s)
   expect tab.texts(css(".papers tbody .link")).first() == row[1]
 }
+
+test "Worstead's list says that Sealbury counts traffic and has promised, just when it has" {
+  tab = open_tab("/")
+  tab.click("Who's next")
+  tab.click("Worstead's list")
+  words = css(".papers p.muted")
+  expect not tab.has_text(words, "traffic") and not tab.has_text(words, "overdue")
+  tab.click("Count traffic")
+  tab.click("10 years")
+  expect tab.has_text(words, "Sealbury counts traffic,")
+  expect tab.has_text(
+    words,
+    "longest wait of 10 years, so overdue streets come next after any grants",
+  )
+}
