@@ -237,3 +237,21 @@ test "Worstead's list says that Sealbury counts traffic and has promised, just w
     "longest wait of 10 years, so overdue streets come next after any grants",
   )
 }
+
+test "both lists say the same of Sealbury, and name just the choices of the hearing that's shown" {
+  set_time_limit(2m)
+  mixes = ["", "t", "s", "ts", "w5", "tw10", "sw15", "tsw20"]
+  tab = open_tab("/?run=7" + mixes.map(mix => "-400000{mix}").join(""))
+  tab.click("Who's next")
+  for year, mix in mixes {
+    tab.type("Year", "{year}")
+    tab.click("Worstead's list")
+    said = tab.texts(css(".papers p.muted"))[0]
+    expect said.contains("counts traffic") == mix.contains("t")
+    expect said.contains("pays for each seal") == mix.contains("s")
+    expect said.contains("overdue") == mix.contains("w")
+    if mix.cut('w').1 is some(years) { expect said.contains("longest wait of {years} years") }
+    tab.click("Sealbury's list")
+    expect tab.texts(css(".papers p.muted"))[0] == said
+  }
+}
