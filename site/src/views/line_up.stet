@@ -57,14 +57,7 @@ pub view LineUp() {
   ]
   live table = data_table.table(rows_of(@town, @plan), row => row.name, @columns)
 
-  <p class="muted">
-    "{how_towns_spend(state.session.choices(:upkeep))} "
-    "Worstead ranks by the last inspection's score, and Sealbury by days per dollar, which "
-    "is how much longer one dollar keeps one foot of one lane going. "
-    "A wait is the years that a street has been on file as poor or failed since its last work."
-    if @plan.choices.counts_traffic { " {words.traffic_rule}" }
-    if @plan.choices.promise is some(promise) { " {words.promise_rule(promise)}" }
-  </p>
+  <Introduction/>
   <DataTable class="line-up" table={@table} label="{words.town_name(@policy)}'s streets">
     view buttons() {
       <div class="segmented" role="group" aria-label="Town">
@@ -95,6 +88,19 @@ pub view LineUp() {
 }
 
 // This speaks of both towns, so it follows Sealbury's choices whichever list is shown.
+view Introduction() {
+  live choices = state.session.choices(:upkeep)
+
+  <p class="muted">
+    "{how_towns_spend(@choices)} "
+    "Worstead ranks by the last inspection's score, and Sealbury by days per dollar, which "
+    "is how much longer one dollar keeps one foot of one lane going. "
+    "A wait is the years that a street has been on file as poor or failed since its last work."
+    if @choices.counts_traffic { " {words.traffic_rule}" }
+    if @choices.promise is some(promise) { " {words.promise_rule(promise)}" }
+  </p>
+}
+
 fn how_towns_spend(choices: Choices) -> Text {
   rule = "works down its list until the next job costs more than it has left, and saves the rest."
   if not choices.seals_with_rest { return "Each town {rule}" }

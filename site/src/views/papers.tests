@@ -127,10 +127,11 @@ test "Worstead's list has its own waits, and neither choice changes it" {
   expect year.before.streets[id].wait >= 5
   expect first_rows(tab, 1)[0]
     .starts_with("{blocks[id].name} | {year.before.streets[id].wait} years |")
-  before = tab.texts(css(".papers"))
+  before = tab.texts(css(".papers .line-up"))
+  expect before[0].contains("Days per dollar")
   tab.click("Count traffic")
   tab.click("5 years")
-  expect tab.texts(css(".papers")) == before
+  expect tab.texts(css(".papers .line-up")) == before
 }
 
 test "the books add up to the dollar, through a cut" {
