@@ -3,7 +3,7 @@
 import ../state
 
 // A tap may wobble this far.
-const tap_pixels = 4.0
+const tap_pixels = 8.0
 
 // A finger that has gone this far up or down is scrolling.
 const scroll_pixels = 10.0
@@ -37,7 +37,6 @@ pub view Slider(
 
   // A press on the thumb only takes hold of it.
   fn press(pointer: PointerEvent) {
-    Window.focus(id)
     thumb = thumb_of(pointer)
     left = (pointer.width - thumb) * F64(current) / F64(most)
     if not (left <= pointer.x < left + thumb) { follow(pointer) }
@@ -61,7 +60,6 @@ pub view Slider(
         @grip = :loose
       } else if across > drag_pixels {
         @grip = :dragging(pointer.id)
-        Window.focus(id)
       }
     }
 
@@ -96,16 +94,20 @@ pub view Slider(
       on.input={on.choose(value)}
       ...
     />
-    <div
+    // A click on a label gives the slider the keys, without the ring that a keyboard's focus gets.
+    <label
       class="cover"
+      for={id}
       role="presentation"
       on.pointerdown={land(event)}
       on.pointermove={move(event)}
       on.pointerup={lift(event)}
+      // A mouse's button may be let go where the page doesn't hear of it, as over a menu.
+      on.lostpointercapture={if @grip is :dragging(_) { @grip = :loose }}
       on.pointercancel={@grip = :loose}
       on.click={click(event)}
       on.mousedown.prevent={}
-    ></div>
+    ></label>
   </div>
 }
 

@@ -186,10 +186,10 @@ test "a tap or a click sets the budget, unless it's on the thumb, and then the k
   expect budget(tab) == "$950,000" and tab.value("Yearly budget") == "950000"
 }
 
-test "the keys move the timeline on from where it was dragged" {
+test "the keys move the timeline on from where it was dragged or tapped" {
   hand = each(Hand.all)
   tab = open_for(hand, "/")
-  drag(tab, hand, cell_at(tab, 0), cell_at(tab, 5))
+  drag(tab, hand, cell_at(tab, if hand == :mouse { 0 } else { 5 }), cell_at(tab, 5))
   tab.press("right")
   expect year_shown(tab) == 6
 }
