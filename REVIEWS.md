@@ -1,5 +1,7 @@
 # Reviews
 
+The five bugs in the two reviews below have been fixed, and README.md has the owner's decisions.
+
 ## 2027-01-09, at 5992ec9
 
 Two bugs were seen. Neither is in the money or the plans.
