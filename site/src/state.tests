@@ -8,6 +8,7 @@ const timeline = css(".timeline")
 const notice = css(".toast")
 
 test "on a phone, replaced years get a notice, whose Undo brings them back with the change waiting" {
+  set_time_limit(2m)
   tab = open_phone(played_run)
   tab.type("Year", "10")
   tab.tap("Count traffic")

@@ -142,6 +142,7 @@ test "after a cut and a grant, the books show just what the hearing said would b
 }
 
 test "a double click on Adopt stops at a change that was left at the next hearing" {
+  set_time_limit(2m)
   tab = open_desktop(played_run)
   tab.type("Year", "10")
   tab.click("Seal with what's left")

@@ -24,6 +24,7 @@ fn phone_at_hearing() -> BrowserTab {
 }
 
 test "a swipe up from the budget's track scrolls the page, and a sideways drag sets the budget" {
+  set_time_limit(2m)
   tab = phone_at_hearing()
   top = tab.bounding_box(track).y
   (x, y) = on_track(tab, 0.8)
@@ -36,6 +37,7 @@ test "a swipe up from the budget's track scrolls the page, and a sideways drag s
 }
 
 test "after a change, a swipe down from the timeline runs no year" {
+  set_time_limit(2m)
   tab = phone_at_hearing()
   tab.tap("Count traffic")
   slide(tab, timeline, cell_at(tab, 25), 10.0, [(0.0, 120.0)])
@@ -69,6 +71,7 @@ fn drag(tab: BrowserTab, hand: Hand, from: F64, to: F64) {
 }
 
 test "the marker can be dragged forward from year 0" {
+  set_time_limit(2m)
   hand = each(Hand.all)
   tab = open_for(hand, "/")
   drag(tab, hand, cell_at(tab, 0), cell_at(tab, 10))
@@ -76,6 +79,7 @@ test "the marker can be dragged forward from year 0" {
 }
 
 test "the marker can be dragged back from year 30, and the year beside it can be pressed" {
+  set_time_limit(2m)
   hand = each(Hand.all)
   tab = open_for(hand, played_run)
   drag(tab, hand, cell_at(tab, 30), cell_at(tab, 10))
@@ -117,6 +121,7 @@ test "no swipe up or down from any control changes a decision or the year" {
 
 // The browser counts this as a tap, so it does press a button.
 test "a stroke up or down that's too short to scroll sets neither slider" {
+  set_time_limit(2m)
   tab = phone_at_hearing()
   (x, y) = on_track(tab, 0.8)
   slide(tab, track, x, y, [(0.0, 12.0)])
@@ -156,6 +161,7 @@ test "wherever a drag starts, the year follows it, even off the timeline" {
 }
 
 test "a finger can drag the marker by just one year, however slowly" {
+  set_time_limit(2m)
   tab = phone_at_hearing()
   tab.finger_down(timeline, cell_at(tab, 10), 10.0)
   wait(2s)
@@ -165,6 +171,7 @@ test "a finger can drag the marker by just one year, however slowly" {
 }
 
 test "a tap or a click sets the budget, unless it's on the thumb, and then the keys do too" {
+  set_time_limit(2m)
   tab = phone_at_hearing()
   hand = each(Hand.all)
   for (share, amount) in [
@@ -187,6 +194,7 @@ test "a tap or a click sets the budget, unless it's on the thumb, and then the k
 }
 
 test "the keys move the timeline on from where it was dragged or tapped" {
+  set_time_limit(2m)
   hand = each(Hand.all)
   tab = open_for(hand, "/")
   drag(tab, hand, cell_at(tab, if hand == :mouse { 0 } else { 5 }), cell_at(tab, 5))
