@@ -1,6 +1,7 @@
 import test_tabs { BrowserTab, css, open_tab, wait }
 import ../map/atlas { blocks }
 import ../rules/plan { Policy }
+import ../readings { rows_under, only_text, planned_work }
 import ../reference { usual_run }
 
 with test_tabs
@@ -255,4 +256,28 @@ test "both lists say the same of Sealbury, and name just the choices of the hear
     tab.click("Sealbury's list")
     expect tab.texts(css(".papers p.muted"))[0] == said
   }
+}
+
+test "sorting the list by cost moves no street's place, and changes no plan" {
+  tab = open_tab("/")
+  tab.click("Who's next")
+  for first_row in [
+    "100 Main St | $10,008 | 17 | Funded",
+    "300 Depot Ave | $463,680 | 36 | Waits",
+  ] {
+    tab.click("Cost")
+    expect rows_under(tab, ".line-up", ["Street", "Cost", "Place", "Status"]).first() == first_row
+    expect planned_work(tab) == "19 seals, 4 overlays"
+  }
+}
+
+test "a link that's cut short opens as another run, whose books still add up" {
+  tab = open_tab("/?run=7-400000-4000")
+  expect tab.is_visible("Year 3 budget hearing") and tab.count(css(".toast")) == 0
+  expect only_text(tab, ".funding strong") == "$4,000"
+  tab.click("The books")
+  heads: List<Text> = [
+    "In year", "Sealbury spent", "Worstead spent", "Sealbury's savings", "Worstead's savings",
+  ]
+  expect rows_under(tab, ".papers", heads).first() == "2 | $0 | $0 | $5,862 | $101,390"
 }

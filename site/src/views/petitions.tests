@@ -1,4 +1,5 @@
-import test_tabs { BrowserTab, css, open_tab, wait }
+import test_tabs { css, open_tab, wait }
+import ../readings { only_text, planned_work, prospect }
 
 with test_tabs
 
@@ -107,7 +108,33 @@ test "a request that pushes out none of the year's work says whose savings it sp
   expect prospect(tab, "100 Ridge Rd") == "Rebuild for $302,610. It would push out 1 rebuild."
 }
 
-fn prospect(tab: BrowserTab, street: Str) -> Text {
-  at = tab.texts(css(".who .link")).find(street) else panic("{street} has a request")
-  tab.texts(css(".prospect"))[at]
+test "a raise that lets in an earlier grant takes a later one's money, and the hearing says so" {
+  tab = open_tab("/")
+  sums = ".proposal.town-upkeep .sums"
+  tab.type("Yearly budget", "450000")
+  tab.click("Grant 300 Orchard St")
+  tab.click("Grant 300 School St")
+  tab.type("Yearly budget", "300000")
+  expect prospect(tab, "300 Orchard St")
+    == "{orchard} The town is $2,400 short, so the grant won't be paid."
+  expect planned_work(tab) == "12 seals, 1 repave"
+  expect only_text(tab, sums).starts_with("Spends $287,780 of $300,000")
+  tab.type("Yearly budget", "325000")
+  expect planned_work(tab) == "1 seal, 1 rebuild"
+  expect only_text(tab, sums).starts_with("Spends $313,944 of $325,000")
+  expect prospect(tab, "300 School St")
+    == "Repave for $139,860. The town is $117,260 short, so the grant won't be paid."
+}
+
+test "a resident who is turned down four times says that it's the last, and stays away" {
+  tab = open_tab("/")
+  for hearing in 8..=13 {
+    tab.type("Year", "{hearing - 1}")
+    at = tab.texts(css(".who")).find("100 Ridge Rd · Marcus Okafor")
+    expect (at is not none) == (9 <= hearing <= 12)
+    if at is some(place) {
+      speech = tab.texts(css(".petition q"))[place]
+      expect (speech == "This is the last time I'll ask.") == (hearing == 12)
+    }
+  }
 }

@@ -1,4 +1,4 @@
-import test_tabs { becomes_true, css, open_tab, wait }
+import test_tabs { BrowserTab, becomes_true, css, open_tab, wait }
 import ../map/atlas { blocks }
 import ../reference { usual_run }
 
@@ -160,4 +160,36 @@ test "a tooltip never disagrees with its street, however the map changes" {
   )
 
   expect has_changed or tab.attribute(street, "data-tip") != first
+}
+
+test "showing the last inspections changes the maps, and leaves the bars and the figures true" {
+  tab = open_tab("/")
+  tab.type("Year", "12")
+  for failed_on_map in [24, 23] {
+    expect tab.count(css(".town-worst_first .street.grade-failed")) == failed_on_map
+    expect tab.texts(css(".town-worst_first .grade-bar .grade-failed")) == ["24"]
+    expect tab.texts(css(".town-upkeep dd")) == ["69", "7", "25%", "2,166", "$2.1M"]
+    expect tab.texts(css(".town-worst_first dd")) == ["35", "36", "76%", "4,501", "$10.4M"]
+    tab.press("i")
+  }
+}
+
+// How many times as wide as its frame each town's map is drawn.
+fn zooms(tab: BrowserTab) -> List<Text> {
+  Policy.all.map(policy => {
+    frame = ".town-{policy.name} .frame"
+    (tab.bounding_box(css("{frame} .map")).width / tab.bounding_box(css(frame)).width).to_fixed(1)
+  })
+}
+
+test "the maps zoom together, and stay zoomed as the years run" {
+  set_time_limit(2m)
+  tab = open_tab("/")
+  expect zooms(tab) == ["1.0", "1.0"]
+  tab.click(css(".town-upkeep [aria-label='Zoom in']"))
+  wait(1s)
+  expect zooms(tab) == ["2.0", "2.0"]
+  tab.click("Next year")
+  wait(1s)
+  expect tab.is_visible("Year 2 budget hearing") and zooms(tab) == ["2.0", "2.0"]
 }

@@ -1,5 +1,6 @@
 import test_tabs { BrowserTab, css, open_tab }
 import ../map/atlas
+import ../readings { bars, only_text }
 import ../rules/run { Decision, Run }
 
 with test_tabs
@@ -154,4 +155,25 @@ test "the report's bars are in proportion to their figures" {
   potholes = ".verdict section:nth-of-type(2)"
   expect tab.attribute(css("{potholes} .town-upkeep span span"), "style") == "width: 29%;"
   expect tab.attribute(css("{potholes} .town-worst_first span span"), "style") == "width: 100%;"
+}
+
+test "when Worstead ends ahead, the report names no budget that it would have needed" {
+  tab = open_tab("/")
+  tab.click("5 years")
+  tab.type("Year", "30")
+  expect only_text(tab, ".verdict h2") == "Worstead ends 3 points ahead"
+  expect bars(tab, "Average score") == ("28", "31") and bars(tab, "Rough driving") == ("63%", "86%")
+  expect not tab.has_text(css(".verdict ul"), "Worstead")
+}
+
+test "the budget that Worstead would have needed can be less than it had" {
+  tab = open_tab("/")
+  tab.type("Yearly budget", "1025000")
+  tab.click("Count traffic")
+  tab.type("Year", "30")
+  expect only_text(tab, ".verdict h2") == "Sealbury ends 1 point ahead"
+  expect bars(tab, "Average score") == ("76", "75")
+  expect tab.is_visible(
+    "To match that score, Worstead would have needed about $975,000 a year. You averaged $1,025,000."
+  )
 }
