@@ -1,0 +1,54 @@
+// The order of a town's list. The code comes first, and then its standard.
+part of plan
+
+// A wait only counts once it's overdue, and then it counts for more than any value.
+fn Policy.rank(self, job: Job, choices: Choices) -> (Int, Int) {
+  match self {
+    :upkeep => (if choices.is_overdue(job.wait) { -job.wait } else { 0 }, -choices.value_of(job))
+    :worst_first => (0, job.score)
+  }
+}
+
+// Only a granted request goes ahead of its turn.
+pub spec fn Plan.is_ranked_by(self, policy: Policy) -> Bool {
+  every later in 0..@queue.size {
+    every earlier in 0..later {
+      (@granted.has(@queue[earlier].street)
+          or policy.allows(@queue[earlier], @queue[later], @choices))
+        and policy.puts_ahead(@queue[earlier], @queue[later], @granted, @choices)
+    }
+  }
+}
+
+// The whole order: grants first, and then the policy's. Of two equal jobs, the street that has gone
+// longer without work is first, or else the one that's listed first, so no two jobs ever tie.
+spec fn Policy.puts_ahead(
+  self,
+  first: Job,
+  second: Job,
+  granted: [StreetId],
+  choices: Choices,
+) -> Bool {
+  if granted.has(first.street) != granted.has(second.street) { return granted.has(first.street) }
+  is_allowed = @allows(first, second, choices)
+  if is_allowed != @allows(second, first, choices) { return is_allowed }
+  if first.idle_years != second.idle_years { return first.idle_years > second.idle_years }
+  first.street < second.street
+}
+
+// Whether a policy lets `first` go ahead of `second`.
+spec fn Policy.allows(self, first: Job, second: Job, choices: Choices) -> Bool {
+  if self == :worst_first { return first.score <= second.score }
+  is_overdue = choices.is_overdue(first.wait)
+  if is_overdue != choices.is_overdue(second.wait) { return is_overdue }
+  if is_overdue and first.wait != second.wait { return first.wait > second.wait }
+  choices.listed_value(first) >= choices.listed_value(second)
+}
+
+spec fn grants_lead(queue: [Job], granted: [StreetId]) -> Bool {
+  every later in 0..queue.size {
+    every earlier in 0..later {
+      granted.has(queue[earlier].street) or not granted.has(queue[later].street)
+    }
+  }
+}
