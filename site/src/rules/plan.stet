@@ -62,23 +62,12 @@ pub fn Plan.new(
       or quote(streets, id) > available - total_quote(streets, result.granted)
   }
 
-  var queue = jobs_for(streets)
-  granted = grants_that_fit(queue, asked, available, proof_only(streets))
-  queue.sort_by(
-    job => (not granted.has(job.street), policy.rank(job, choices), -job.idle_years, job.street)
-  )
-  (reach, spent_in_turn) = pay_in_order(queue, available)
-  proof grants_are_reached(queue, granted, reach, available)
-  prove every at in 0..reach {
-    granted.has(queue[at].street) or not asked.has(queue[at].street)
-  } by {
-    paid_after_the_grants(queue, granted, reach, at)
-  }
-
+  jobs = jobs_for(streets)
+  granted = accept_grants(jobs, asked, available, proof_only(streets))
+  queue = put_in_order(jobs, policy, granted, choices)
+  (reach, spent_in_turn) = pay_in_turn(queue, available)
   seals = seal_with(available - spent_in_turn, queue[reach..], choices)
-  prove every job in seals { granted.has(job.street) or not asked.has(job.street) } by {
-    paid_from_the_rest(queue, granted, reach, seals, job)
-  }
+  proof just_the_accepted_are_paid(queue, reach, seals, granted, asked, available)
 
   paid = queue[..reach] + seals
   Plan { queue, reach, paid, granted, choices, available, spent: paid.sum(job => job.cost()) }

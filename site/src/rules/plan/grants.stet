@@ -2,7 +2,7 @@
 part of plan
 
 // A grant that the money doesn't cover is left out, so that it can't hold up all the other work.
-fn grants_that_fit(
+fn accept_grants(
   jobs: [Job],
   asked: [StreetId],
   available: Dollars,

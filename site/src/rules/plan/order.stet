@@ -1,6 +1,22 @@
 // The order of a town's list. The code comes first, and then its standard.
 part of plan
 
+fn put_in_order(
+  take jobs: List<Job>,
+  policy: Policy,
+  granted: [StreetId],
+  choices: Choices,
+) -> List<Job> {
+  proved require has_no_street_twice(jobs)
+  claim is_permutation(result, old jobs) and cost_of(granted, result) == cost_of(granted, old jobs)
+  claim grants_lead(result, granted) and policy.is_kept_by(result, granted, choices)
+
+  jobs.sort_by(
+    job => (not granted.has(job.street), policy.rank(job, choices), -job.idle_years, job.street)
+  )
+  jobs
+}
+
 // A wait only counts once it's overdue, and then it counts for more than any value.
 fn Policy.rank(self, job: Job, choices: Choices) -> (Int, Int) {
   match self {
@@ -9,13 +25,16 @@ fn Policy.rank(self, job: Job, choices: Choices) -> (Int, Int) {
   }
 }
 
-// Only a granted request goes ahead of its turn.
 pub spec fn Plan.is_ranked_by(self, policy: Policy) -> Bool {
-  every later in 0..@queue.size {
+  policy.is_kept_by(@queue, @granted, @choices)
+}
+
+// Only a granted request goes ahead of its turn.
+spec fn Policy.is_kept_by(self, queue: [Job], granted: [StreetId], choices: Choices) -> Bool {
+  every later in 0..queue.size {
     every earlier in 0..later {
-      (@granted.has(@queue[earlier].street)
-          or policy.allows(@queue[earlier], @queue[later], @choices))
-        and policy.puts_ahead(@queue[earlier], @queue[later], @granted, @choices)
+      (granted.has(queue[earlier].street) or @allows(queue[earlier], queue[later], choices))
+        and @puts_ahead(queue[earlier], queue[later], granted, choices)
     }
   }
 }

@@ -2,7 +2,7 @@
 part of plan
 
 // Returns how many jobs the money pays for, and what they cost.
-fn pay_in_order(queue: [Job], available: Dollars) -> (Size, Dollars) {
+fn pay_in_turn(queue: [Job], available: Dollars) -> (Size, Dollars) {
   claim result.0 <= queue.size
     and result.1 == total_cost(queue[..result.0])
     and result.1 <= available

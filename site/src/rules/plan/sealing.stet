@@ -4,7 +4,7 @@ part of plan
 fn seal_with(rest: Dollars, unreached: [Job], choices: Choices) -> List<Job> {
   claim result == late_seals(unreached, rest, choices)
 
-  if not choices.seals_with_rest or unreached.any(job => choices.is_overdue(job.wait)) { return [] }
+  if not choices.seals_with_rest or has_overdue(unreached, choices) { return [] }
   var seals = List<Job>(), left: Int = rest
   for at, job in unreached {
     invariant seals == seals_covered(unreached[..at], rest) and left == rest - total_cost(seals)
@@ -17,8 +17,10 @@ fn seal_with(rest: Dollars, unreached: [Job], choices: Choices) -> List<Job> {
   seals
 }
 
-pub fn Plan.is_saving_for_overdue(self) -> Bool {
-  @queue[@reach..].any(job => @choices.is_overdue(job.wait))
+pub fn Plan.is_saving_for_overdue(self) -> Bool { has_overdue(@queue[@reach..], @choices) }
+
+fn has_overdue(jobs: [Job], choices: Choices) -> Bool {
+  jobs.any(job => choices.is_overdue(job.wait))
 }
 
 // The seals that `left` pays for, among the jobs that the money didn't reach in their turn. There

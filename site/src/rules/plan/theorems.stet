@@ -32,8 +32,8 @@ pub spec fn look_alike(streets: [Street], others: [Street]) -> Bool {
   }
 }
 
-// With every choice off, only days per dollar decide, as they did before there were any choices.
-pub proof fn no_choice_is_no_change(first: Job, second: Job) {
+// With every choice off, Sealbury ranks by days per dollar alone.
+pub proof fn days_per_dollar_decide_by_default(first: Job, second: Job) {
   claim Policy.upkeep.allows(first, second, Choices {})
     == (first.days_per_dollar() >= second.days_per_dollar())
 }

@@ -56,6 +56,44 @@ proof fn is_on_both(job: Job, streets: [Street], other: Plan, others: [Street]) 
   claim other.queue.has(job)
 }
 
+// Every accepted grant is paid in its turn. One that was left out isn't paid at all, since any job
+// that's paid for would have fitted beside the grants.
+proof fn just_the_accepted_are_paid(
+  queue: [Job],
+  reach: Int,
+  seals: [Job],
+  granted: [StreetId],
+  asked: [StreetId],
+  available: Int,
+) {
+  require 0 <= reach <= queue.size and total_cost(queue[..reach]) + total_cost(seals) <= available
+  require reach == queue.size or total_cost(queue[..reach]) + queue[reach].listed_cost() > available
+  require grants_lead(queue, granted) and cost_of(granted, queue) <= available
+  require every job in queue[..reach] + seals {
+    granted.has(job.street)
+      or not asked.has(job.street)
+      or job.listed_cost() > available - cost_of(granted, queue)
+  }
+
+  claim every at in reach..queue.size { not granted.has(queue[at].street) }
+  claim every at in 0..reach {
+    granted.has(queue[at].street) or not asked.has(queue[at].street)
+  }
+
+  claim every job in seals { granted.has(job.street) or not asked.has(job.street) }
+
+  grants_are_reached(queue, granted, reach, available)
+  prove every at in 0..reach {
+    granted.has(queue[at].street) or not asked.has(queue[at].street)
+  } by {
+    paid_after_the_grants(queue, granted, reach, at)
+  }
+
+  prove every job in seals { granted.has(job.street) or not asked.has(job.street) } by {
+    paid_from_the_rest(queue, granted, reach, seals, job)
+  }
+}
+
 // If the grants come first and the money covers them, it can't run out before the last of them.
 proof fn grants_are_reached(queue: [Job], granted: [StreetId], count: Int, available: Int) {
   require 0 <= count <= queue.size and cost_of(granted, queue) <= available
