@@ -58,7 +58,8 @@ fn move_to(years: Int) {
   }
 }
 
-pub fn adopt() {
+pub fn adopt(is_second_press: Bool) {
+  if not @session.can_adopt(is_second_press) { return }
   pause()
   @session.confirm()
   move_to(@session.shown + 1)
@@ -69,10 +70,9 @@ pub fn set_budget(budget: Budget) {
   @session.set_budget(budget)
 }
 
-// Pressing the promise that's already made changes nothing, so it mustn't confirm a held change.
 pub fn set_choices(choices: Choices) {
   pause()
-  if choices != @session.decision().choices { @session.set_choices(choices) }
+  @session.set_choices(choices)
 }
 
 pub fn set_granted(street: StreetId, is_granted: Bool) {

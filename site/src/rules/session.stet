@@ -1,18 +1,21 @@
 // The director's place in a run. She can look at any year, and decide it again.
+// session/changes.stet says when such a change is run, held or undone.
 import ./choices { Choices }
 import ./layout { StreetId }
 import ./plan { Plan, Policy, only_one_plan_is_right }
 import ./run { Budget, Decision, Run, Year, last_year }
 import ./town { Town }
 
-// `shown` is how many years have passed in the towns on the screen. `drafts` has the decisions that
-// haven't been run yet, each under the number of years before it. `is_confirmed` says that she has
-// changed or confirmed the coming year's decision since she came to its hearing.
+part session/changes
+
+// `shown` is how many years have passed in the towns on the screen. `changes` has the decisions
+// that haven't been run yet, each under the number of years before it. `is_confirmed` says that she
+// has changed or confirmed the coming year's decision since she came to its hearing.
 pub type Session {
   pub readonly run: Run,
   pub readonly shown: Size,
   first_budget: Budget,
-  drafts: Map<Int, Decision> = Map(),
+  changes: Map<Int, Decision> = Map(),
   is_confirmed: Bool = false,
 }
   claim @shown <= @run.years.size
@@ -32,21 +35,21 @@ pub type Session {
   // Until the run changes, nothing that she does at one hearing touches her change at another.
   claim every method {
     @run != old @run or every years: Int {
-      years == old @shown or @drafts.get(years) == (old @drafts).get(years)
+      years == old @shown or @changes.get(years) == (old @changes).get(years)
     }
   }
   // Wherever she goes, each change still waits or has been run, unless she replaces played years.
   claim every method except [set_budget, set_choices, set_granted, discard_changes] {
-    ((old self).would_replace_years() and @run != old @run) or @still_has(old @drafts)
+    ((old self).would_replace_years() and @run != old @run) or @still_has(old @changes)
   }
   // She never passes a change without running it.
-  claim every years, decision in @drafts {
+  claim every years, decision in @changes {
     0 <= years <= @run.years.size and (years >= @shown or @run.years[years].decision == decision)
   }
 
 spec fn Session.still_has(self, changes: Map<Int, Decision>) -> Bool {
   every years, decision in changes {
-    @drafts.get(years) == decision or @run.years.get(years)?.decision == decision
+    @changes.get(years) == decision or @run.years.get(years)?.decision == decision
   }
 }
 
@@ -82,8 +85,8 @@ pub fn Session.standing_budget(self) -> Budget {
 pub fn Session.decision(self) -> Decision {
   // A change only counts in the year that it was made for. Any other year stays as it was played,
   // and a new one has the latest budget and choices, and no grants.
-  spec is_changed = @drafts.has(@shown)
-  claim if is_changed { result == @drafts.get(@shown) }
+  spec is_changed = @changes.has(@shown)
+  claim if is_changed { result == @changes.get(@shown) }
   claim if not is_changed and @shown < @run.years.size { result == @run.years[@shown].decision }
   claim if not is_changed and @shown == @run.years.size {
     result.granted.is_empty()
@@ -91,7 +94,7 @@ pub fn Session.decision(self) -> Decision {
       and result.choices == (@run.years.last()?.decision.choices else Choices {})
   }
 
-  if @drafts.get(@shown) is some(draft) { return draft }
+  if @changes.get(@shown) is some(change) { return change }
   @unchanged_decision()
 }
 
@@ -115,77 +118,6 @@ pub fn Session.proposal(self, policy: Policy) -> Plan {
 // The choices that a town goes by in the coming year. The director has no say in the second town's.
 pub fn Session.choices(self, policy: Policy) -> Choices {
   if policy == :upkeep { @decision().choices } else { Choices {} }
-}
-
-// Whether the coming year has been played before, with some other decision.
-pub fn Session.would_replace_years(self) -> Bool {
-  claim result == (@shown < @run.years.size and @run.years[@shown].decision != @decision())
-
-  @run.years.get(@shown) is some(played) and played.decision != @decision()
-}
-
-// She has come back to a played year that she changed earlier. The years stop here until she
-// confirms the change or takes it back, so that only looking ahead can't replace them.
-pub fn Session.is_held(self) -> Bool {
-  claim result == (@would_replace_years() and not @is_confirmed)
-
-  not @is_confirmed and @would_replace_years()
-}
-
-// She has come back to a change that she made earlier, whether or not its year has been played.
-pub fn Session.has_left_change(self) -> Bool {
-  claim @shown == @run.years.size or result == @is_held()
-
-  not @is_confirmed and @decision() != @unchanged_decision()
-}
-
-pub fn Session.can_step(self) -> Bool {
-  claim result == (@shown < 30 and not @is_held())
-
-  not @is_at_end() and not @is_held()
-}
-
-pub fn Session.confirm(edit self) {
-  claim not @is_held() and @decision() == (old self).decision()
-
-  @is_confirmed = true
-}
-
-pub fn Session.set_budget(edit self, budget: Budget) {
-  claim not @is_held()
-  claim @decision() == Decision { ..(old self).decision(), budget }
-
-  @drafts[@shown] = Decision { ..@decision(), budget }
-  @is_confirmed = true
-}
-
-pub fn Session.set_choices(edit self, choices: Choices) {
-  claim not @is_held()
-  claim @decision() == Decision { ..(old self).decision(), choices }
-
-  @drafts[@shown] = Decision { ..@decision(), choices }
-  @is_confirmed = true
-}
-
-pub fn Session.set_granted(edit self, street: StreetId, is_granted: Bool) {
-  spec others = (old self).decision().granted.filter(id => id != street)
-  claim not @is_held() and @decision().budget == (old self).decision().budget
-  claim @decision().choices == (old self).decision().choices
-
-  // A new grant comes after the others, so it can't take their money.
-  claim @decision().granted == if is_granted { others + [street] } else { others }
-
-  var decision = @decision()
-  decision.granted.retain(id => id != street)
-  if is_granted { decision.granted.push(street) }
-  @drafts[@shown] = decision
-  @is_confirmed = true
-}
-
-pub fn Session.discard_changes(edit self) {
-  claim not @would_replace_years()
-
-  _ = @drafts.swap_remove(@shown)
 }
 
 // The run has the coming year as the hearing shows it: the same decision, and the very same plans.
@@ -217,7 +149,7 @@ pub fn Session.step(edit self) {
     @run.advance(decision)
 
     // Any change to a later year was made for a town that's no longer there.
-    @drafts.clear()
+    @changes.clear()
   }
 
   proof runs_as_proposed(before, @run)
@@ -251,16 +183,6 @@ pub fn Session.go_to(edit self, years: Int) {
 
     @step()
   }
-}
-
-// What an Undo has to bring back if she goes to `years`. It's none if no played year would be lost.
-pub fn Session.way_back_from(self, years: Int) -> Session? {
-  claim if result is some(kept) {
-    kept.run == @run and kept.shown == @shown and kept.drafts == @drafts and kept.is_held()
-  }
-
-  if years <= @shown or not @can_step() or not @would_replace_years() { return none }
-  Session { ..self, is_confirmed: false }
 }
 
 proof fn runs_as_proposed(session: Session, run: Run) {

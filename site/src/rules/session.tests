@@ -73,6 +73,20 @@ test "a change that's taken back replaces nothing" {
   expect session.run.years.size == 5
 }
 
+test "a second press can't adopt a change that was left, and only a played year's is held" {
+  (years, left) = each((2, ChangeState.held), (5, ChangeState.left))
+  var session = session_at(5)
+  session.go_to(years)
+  expect session.change_state() == :unchanged and session.can_adopt(true)
+  session.set_choices(Choices { promise: :ten })
+  expect session.change_state() == :confirmed and session.can_adopt(true)
+  session.go_to(0)
+  session.go_to(years)
+  session.set_choices(Choices { promise: :ten })
+  expect session.change_state() == left and session.can_step() == (left == :left)
+  expect session.can_adopt(false) and not session.can_adopt(true)
+}
+
 test "the timeline stops at both ends" {
   expect session_at(99).shown == 30 and session_at(-1).shown == 0
 }
@@ -182,8 +196,10 @@ test "after any moves, a session agrees with plain notes, and its link reads bac
       }
       :set_choices(choices) => {
         session.set_choices(choices)
-        notes.changes[notes.shown] = Decision { ..notes.coming(), choices }
-        notes.has_acted = true
+        if choices != notes.coming().choices {
+          notes.changes[notes.shown] = Decision { ..notes.coming(), choices }
+          notes.has_acted = true
+        }
       }
       :toggle_grant(choice) => {
         requests = requests_after(session.run, session.shown)

@@ -7,21 +7,10 @@ import ../words
 import ./petitions { Petitions }
 import ./priorities { Priorities }
 import ./slider { Slider }
-
-const double_click_ms = 500.0
+import ./timed_button { TimedButton }
 
 pub view Hearing() {
   live year = state.session.shown + 1
-  var last_press: F64? = none
-
-  // The button stays put, so a double click's second half lands on a hearing that she hasn't seen.
-  // It's timed too, since not every browser counts taps.
-  fn adopt(press: PointerEvent) {
-    is_quick = @last_press is some(last) and press.time_stamp - last < double_click_ms
-    @last_press = press.time_stamp
-    if (is_quick or press.click_count > 1) and state.session.has_left_change() { return }
-    state.adopt()
-  }
 
   <aside class="panel hearing" aria-label="Budget hearing">
     <header>
@@ -39,7 +28,9 @@ pub view Hearing() {
         </p>
         <button on.click={state.discard_changes()}>"Keep the year as it was played"</button>
       }
-      <button class="primary" on.click={adopt(event)}>"Adopt the plan for year {@year}"</button>
+      <TimedButton class="primary" on.press={state.adopt(value)}>
+        "Adopt the plan for year {@year}"
+      </TimedButton>
     </footer>
   </aside>
 }
