@@ -16,8 +16,8 @@ import ./views/verdict { Verdict }
 
 const config = site.Config { base: "./" }
 
-// No handler, key or task replaces played years but by move_to, which offers an Undo.
-claim never uses Run.rewind_to except [state.move_to]
+// No handler, key or task replaces played years without offering an Undo.
+claim never uses Run.rewind_to except [state.move_offering_undo]
 
 view Page() {
   <div on.keydown={keys.press(event)}>

@@ -17,8 +17,8 @@ pub fn press(key: KeyEvent) {
   shortcut = @listener.press(key, commands) else return
   match shortcut {
     :play => state.toggle_playing()
-    :next => state.go_to(state.session.shown + 1)
-    :back => state.go_to(state.session.shown - 1)
+    :next => state.pause_and_move(state.session.shown + 1)
+    :back => state.pause_and_move(state.session.shown - 1)
     :lens => state.look_through(if state.lens == :actual { :inspected } else { :actual })
   }
 }

@@ -1,4 +1,5 @@
-// What the page knows, and the only ways in which it can be changed.
+// What the page knows, and the only ways in which it can be changed. Whether a decision is run,
+// held or undone is up to rules/session/changes.stet.
 import router
 import widgets/toasts
 import ./map/atlas
@@ -36,33 +37,21 @@ pub fn pause() { @is_playing = false }
 
 // Playing from the end shows the same years again.
 pub fn toggle_playing() {
-  if @session.is_at_end() { move_to(0) }
+  if @session.is_at_end() { move_offering_undo(0) }
   @is_playing = not @is_playing
 }
 
 pub fn toggle_speed() { @is_fast = not @is_fast }
 
-pub fn go_to(years: Int) {
+pub fn pause_and_move(years: Int) {
   pause()
-  move_to(years)
-}
-
-// Every move through the years comes here, so that none replaces played years without a notice.
-fn move_to(years: Int) {
-  claim if (old @session).way_back_from(years) is some(before) { offer_undo(kept: before) called }
-
-  way_back = @session.way_back_from(years)
-  @session.go_to(years)
-  if way_back is some(kept) {
-    offer_undo(kept, words.replaced(kept.shown + 1, kept.run.years.size))
-  }
+  move_offering_undo(years)
 }
 
 pub fn adopt(is_second_press: Bool) {
   if not @session.can_adopt(is_second_press) { return }
-  pause()
   @session.confirm()
-  move_to(@session.shown + 1)
+  pause_and_move(@session.shown + 1)
 }
 
 pub fn set_budget(budget: Budget) {
@@ -92,13 +81,24 @@ pub fn close_street() { @open_street = none }
 task play {
   run while @is_playing
 
-  move_to(@session.shown + 1)
+  move_offering_undo(@session.shown + 1)
   while @session.can_step() {
     await sleep(if @is_fast { 400ms } else { 1400ms })
-    move_to(@session.shown + 1)
+    move_offering_undo(@session.shown + 1)
   }
 
   pause()
+}
+
+// Every move through the years comes here, so that none replaces played years without a notice.
+fn move_offering_undo(years: Int) {
+  claim if (old @session).way_back_from(years) is some(before) { offer_undo(kept: before) called }
+
+  way_back = @session.way_back_from(years)
+  @session.go_to(years)
+  if way_back is some(kept) {
+    offer_undo(kept, words.replaced(kept.shown + 1, kept.run.years.size))
+  }
 }
 
 pub fn start_over(seed: Seed, notice: Text) {

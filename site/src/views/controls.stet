@@ -18,7 +18,7 @@ pub view Controls() {
       <button
         aria-label="Next year"
         disabled={not state.session.can_step()}
-        on.click={state.go_to(@shown + 1)}
+        on.click={state.pause_and_move(@shown + 1)}
       >
         <Icon name={icons.step_forward}/>
         <span class="wide-only">"Next year"</span>
@@ -77,7 +77,8 @@ view Timeline() {
       aria-label="Year"
       current={state.session.shown}
       most={last_year}
-      on.choose={state.go_to(value)}
+      on.touch={state.pause()}
+      on.choose={state.pause_and_move(value)}
     />
   </div>
 }

@@ -49,6 +49,7 @@ view Funding() {
       most={most_budget}
       step={budget_step}
       thumb_width={16.0}
+      on.touch={state.pause()}
       on.choose={state.set_budget(value)}
     />
     <small>

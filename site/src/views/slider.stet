@@ -1,6 +1,5 @@
 // A slider that a swipe can scroll past. The browser's own takes a value as soon as a finger lands
 // on it, so here it only has the keys, and a cover over it has the pointer.
-import ../state
 
 // A tap may wobble this far.
 const tap_pixels = 8.0
@@ -15,12 +14,14 @@ const drag_pixels = 16.0
 type Grip = loose | unsure(landing: PointerEvent) | dragging(pointer: Int)
 
 // Without a `thumb_width`, the track has an equal cell for each value, and the thumb fills one.
+// `on.touch` comes as a finger or a mouse lands, even if no value is then chosen.
 pub view Slider(
   id: HtmlName,
   current: Int,
   most: Int,
   step: Int = 1,
   thumb_width: F64? = none,
+  on.touch,
   on.choose: Int,
   ...input,
 ) {
@@ -44,7 +45,7 @@ pub view Slider(
 
   fn land(pointer: PointerEvent) {
     if pointer.button != 0 { return }
-    state.pause()
+    on.touch()
     if pointer.touch or pointer.pen {
       @grip = :unsure(pointer)
     } else {

@@ -201,3 +201,17 @@ test "the keys move the timeline on from where it was dragged or tapped" {
   tab.press("right")
   expect year_shown(tab) == 6
 }
+
+test "touching either slider pauses the run, though no value is chosen" {
+  set_time_limit(2m)
+  tab = phone_at_hearing()
+  for target in [timeline, track] {
+    tab.tap("Run")
+    expect tab.is_visible("Pause")
+    (x, y) = if target == track { on_track(tab, 0.8) } else { (cell_at(tab, 25), 10.0) }
+    slide(tab, target, x, y, [(0.0, 12.0)])
+    expect tab.is_visible("Run") and budget(tab) == "$400,000"
+  }
+
+  expect year_shown(tab) == 12
+}

@@ -59,7 +59,7 @@ pub view Verdict() {
         </li>
       }
     </ul>
-    <button class="primary" on.click={state.go_to(0)}>"Go back, and decide differently"</button>
+    <button class="primary" on.click={state.pause_and_move(0)}>"Go back, and decide differently"</button>
   </aside>
 }
 
