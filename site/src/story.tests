@@ -87,7 +87,7 @@ test "an auditor who counts the waits finds Sealbury's work in order" (
   for year in play(seed, thirty_of(hearings)).years {
     (plan, choices) = (year.upkeep.plan, year.decision.choices)
     promised = choices.promise?.years else 99
-    turns = plan.queue.filter(job => not plan.granted.has(job.street)).map(job => {
+    turns = plan.queue.filter(job => not plan.accepted.has(job.street)).map(job => {
       vehicles = match atlas.blocks[job.street].layout.class.label {
         "Main road" if choices.counts_traffic => 1200
         "Through street" if choices.counts_traffic => 600

@@ -6,7 +6,7 @@ import ./run { Decision, Run, budget_step, most_budget }
 import ./town { Given, TownYear }
 
 // Grants that the money didn't cover aren't counted.
-pub fn count_grants(run: Run) -> Int { run.years.sum(year => year.upkeep.plan.granted.size) }
+pub fn count_grants(run: Run) -> Int { run.years.sum(year => year.upkeep.plan.accepted.size) }
 
 // The same years, with the same budgets and choices, if every request had been turned down.
 pub fn without_grants(run: Run) -> Run {

@@ -12,13 +12,13 @@ pub type Dollars = Int where it >= 0
 pub type Policy = upkeep | worst_first
 
 // `paid` has the first `reach` jobs of the queue, and then any seals that are paid from what's
-// left. `granted` has the requests that were moved to the queue's front, and `choices` has the
-// director's other say in it.
+// left. `accepted` has those of the director's grants that the money covers, and `choices` has her
+// other say in it.
 pub type Plan {
   pub readonly queue: List<Job>,
   pub readonly reach: Size,
   paid: List<Job>,
-  pub readonly granted: List<StreetId>,
+  pub readonly accepted: List<StreetId>,
   pub readonly choices: Choices,
   pub readonly available: Dollars,
   pub readonly spent: Dollars,
@@ -34,9 +34,9 @@ pub type Plan {
   // Only work that's in line is paid for, and no street is paid for twice.
   claim every job in @paid { @queue.has(job) }
   claim has_no_street_twice(@paid)
-  // The grants head the queue, and each of them is paid.
-  claim grants_lead(@queue, @granted)
-  claim every id in @granted { @queue[..@reach].any(job => job.street == id) }
+  // The accepted grants head the queue, and each of them is paid.
+  claim grants_lead(@queue, @accepted)
+  claim every id in @accepted { @queue[..@reach].any(job => job.street == id) }
 
 // Unless it seals with what's left, the town never skips a job to reach a cheaper one. It saves up
 // instead, or a main road's rebuild could be passed over for ever.
@@ -44,33 +44,35 @@ pub fn Plan.new(
   streets: [Street],
   policy: Policy,
   available: Dollars,
-  asked: [StreetId],
+  granted: [StreetId],
   choices: Choices = Choices {},
 ) -> Plan {
   claim result.available == available and result.choices == choices
   claim result.is_for(streets) and result.is_ranked_by(policy)
-  claim every id in result.granted { asked.has(id) }
-  claim result.hears(asked, streets)
+  claim every id in result.accepted { granted.has(id) }
+  claim result.hears(granted, streets)
 
   // A grant that's left out really was too dear, so its turn in the line doesn't come either.
-  claim every job in result.funded() { result.granted.has(job.street) or not asked.has(job.street) }
+  claim every job in result.funded() {
+    result.accepted.has(job.street) or not granted.has(job.street)
+  }
 
   // No resident goes without work that was granted, and that the town could have paid for too.
-  claim every id in asked {
+  claim every id in granted {
     result.funded().any(job => job.street == id)
       or quote(streets, id) == 0
-      or quote(streets, id) > available - total_quote(streets, result.granted)
+      or quote(streets, id) > available - total_quote(streets, result.accepted)
   }
 
   jobs = jobs_for(streets)
-  granted = accept_grants(jobs, asked, available, proof_only(streets))
-  queue = put_in_order(jobs, policy, granted, choices)
+  accepted = accept_grants(jobs, granted, available, proof_only(streets))
+  queue = put_in_order(jobs, policy, accepted, choices)
   (reach, spent_in_turn) = pay_in_turn(queue, available)
   seals = seal_with(available - spent_in_turn, queue[reach..], choices)
-  proof just_the_accepted_are_paid(queue, reach, seals, granted, asked, available)
+  proof just_the_accepted_are_paid(queue, reach, seals, accepted, granted, available)
 
   paid = queue[..reach] + seals
-  Plan { queue, reach, paid, granted, choices, available, spent: paid.sum(job => job.cost()) }
+  Plan { queue, reach, paid, accepted, choices, available, spent: paid.sum(job => job.cost()) }
 }
 
 // Every plan that's proposed or run is held to this.
@@ -79,14 +81,14 @@ pub spec fn Plan.is_right_for(
   streets: [Street],
   policy: Policy,
   available: Int,
-  asked: [StreetId],
+  granted: [StreetId],
   choices: Choices,
 ) -> Bool {
   @available == available
     and @choices == choices
     and @is_for(streets)
     and @is_ranked_by(policy)
-    and @hears(asked, streets)
+    and @hears(granted, streets)
 }
 
 pub spec fn Plan.is_for(self, streets: [Street]) -> Bool {

@@ -36,13 +36,13 @@ test "a granted request is paid first, and pushes other work out" {
 
 test "a grant is ignored if it's too dear, repeated, or for a street that needs nothing" {
   plan = Plan(streets, :upkeep, 100_000, [0, 1, 1, 2, 77, -1])
-  expect plan.granted == [1] and funded_streets(plan) == [1, 4, 3]
+  expect plan.accepted == [1] and funded_streets(plan) == [1, 4, 3]
 }
 
 test "grants are accepted in the order that they were made, down to the last dollar" {
   expect funded_streets(Plan(streets, :upkeep, 147_000, [0, 1])) == [1, 0]
-  expect Plan(streets, :upkeep, 146_999, [0, 1, 3]).granted == [0, 3]
-  expect Plan(streets, :upkeep, 146_999, [1, 0, 3]).granted == [1, 3]
+  expect Plan(streets, :upkeep, 146_999, [0, 1, 3]).accepted == [0, 3]
+  expect Plan(streets, :upkeep, 146_999, [1, 0, 3]).accepted == [1, 3]
 }
 
 test "of two equal streets, the one that has waited longer goes first" {
@@ -57,14 +57,18 @@ test "of two streets that are alike on file, the one that's listed first goes fi
   expect funded_streets(plan) == [0] and plan.queue.map(job => job.days_bought) == [1728, 1728]
 }
 
-test "every grant that a plan accepts is funded" (lives: List<Life>, asked: List<u8>, money: u16) {
+test "every grant that a plan accepts is funded" (
+  lives: List<Life>,
+  granted: List<u8>,
+  money: u16,
+) {
   town = lives.map(life => side_street(life))
-  plan = Plan(town, :upkeep, Int(money) * 10, asked.map(id => Int(id % 8)))
-  expect plan.granted.all(id => plan.funded_job(id) is not none)
+  plan = Plan(town, :upkeep, Int(money) * 10, granted.map(id => Int(id % 8)))
+  expect plan.accepted.all(id => plan.funded_job(id) is not none)
 }
 
-fn order_of(town: [Street], choices: Choices, asked: List<StreetId> = []) -> List<StreetId> {
-  Plan(town, :upkeep, 500_000, asked, choices: choices).queue.map(job => job.street)
+fn order_of(town: [Street], choices: Choices, granted: List<StreetId> = []) -> List<StreetId> {
+  Plan(town, :upkeep, 500_000, granted, choices: choices).queue.map(job => job.street)
 }
 
 test "counting traffic multiplies a job's whole days per dollar by 1, 3 or 6" {
@@ -102,7 +106,7 @@ test "overdue streets go first, longest wait first, and equal waits keep their o
 }
 
 test "a grant goes ahead of the overdue streets" {
-  expect order_of(waiting, Choices { promise: :ten }, asked: [1]) == [1, 3, 2, 4, 0]
+  expect order_of(waiting, Choices { promise: :ten }, granted: [1]) == [1, 3, 2, 4, 0]
 }
 
 test "the town saves for an overdue street, and the cheaper work behind it waits" {
@@ -126,9 +130,9 @@ const blocked: List<Street> = [
   side_street(400, lane_feet: 100),
 ]
 
-fn sealing(money: Dollars, promise: Promise? = none, asked: List<StreetId> = []) -> Plan {
+fn sealing(money: Dollars, promise: Promise? = none, granted: List<StreetId> = []) -> Plan {
   choices = Choices { counts_traffic: true, promise, seals_with_rest: true }
-  Plan(blocked, :upkeep, money, asked, choices: choices)
+  Plan(blocked, :upkeep, money, granted, choices: choices)
 }
 
 test "what's left pays for each seal that it covers, in order and to the last dollar" {
@@ -152,13 +156,13 @@ test "only the seals behind a job that's too dear are paid from what's left" {
 }
 
 test "a grant is paid before what's left is counted, and only once" {
-  expect funded_streets(sealing(14_000, asked: [4])) == [4, 1, 2]
-  expect funded_streets(sealing(12_000, asked: [3])) == [3, 1]
+  expect funded_streets(sealing(14_000, granted: [4])) == [4, 1, 2]
+  expect funded_streets(sealing(12_000, granted: [3])) == [3, 1]
 }
 
 test "what's left is saved while an overdue street goes unpaid, and seals once it's paid" {
   expect sealing(41_999, promise: :five).spent == 0
-  expect funded_streets(sealing(41_999, promise: :five, asked: [3])) == [3]
+  expect funded_streets(sealing(41_999, promise: :five, granted: [3])) == [3]
   expect funded_streets(sealing(46_000, promise: :five)) == [0, 2]
   expect funded_streets(sealing(41_999, promise: :ten)) == [1, 2, 3]
 }

@@ -58,9 +58,9 @@ pub type Prospect =
   | too_dear(job: Job, shortfall: Int)
 
 pub fn prospect_of(street: StreetId, town: Town, decision: Decision) -> Prospect {
-  spec asked = decision.granted + [street]
+  spec granted = decision.granted + [street]
   spec money = decision.budget + town.savings
-  spec accepted = accepted_grants(town.streets, asked, money)
+  spec accepted = accepted_grants(town.streets, granted, money)
 
   // The work that a resident is offered suits her street's last inspection too.
   claim match result {
@@ -78,34 +78,39 @@ pub fn prospect_of(street: StreetId, town: Town, decision: Decision) -> Prospect
 
   // A raise of the shortfall gets it paid, and no smaller raise does.
   claim if result is :too_dear(_, shortfall) {
-    is_least_raise(shortfall, street, town.streets, asked, money)
+    is_least_raise(shortfall, street, town.streets, granted, money)
   }
 
   job = job_for(street, town.streets[street]) else return :nothing_suits
   others = decision.granted.filter(id => id != street)
-  refused = town.propose(:upkeep, decision.budget, others, decision.choices)
-  if refused.funded_job(street) is not none { return :planned(job) }
+  if_refused = town.propose(:upkeep, decision.budget, others, decision.choices)
+  if if_refused.funded_job(street) is not none { return :planned(job) }
 
   // Grants are paid in the order that they were made, and a repeat is ignored.
-  granted = town.propose(:upkeep, decision.budget, decision.granted + [street], decision.choices)
-  if granted.funded_job(street) is none { return :too_dear(job, raise_for(job, town, decision)) }
+  if_granted = town.propose(:upkeep, decision.budget, decision.granted + [street], decision.choices)
+  if if_granted.funded_job(street) is none { return :too_dear(job, raise_for(job, town, decision)) }
 
-  displaced = refused.funded().filter(other => granted.funded_job(other.street) is none)
+  displaced = if_refused.funded().filter(other => if_granted.funded_job(other.street) is none)
   if not displaced.is_empty() { return :affordable(job, displaced) }
 
   // The request went unpaid without a grant, so the money did stop somewhere.
-  :from_savings(job, refused.queue[refused.reach], refused.left_over(), granted.left_over())
+  :from_savings(
+    job,
+    if_refused.queue[if_refused.reach],
+    if_refused.left_over(),
+    if_granted.left_over(),
+  )
 }
 
 spec fn is_least_raise(
   raise: Int,
   street: StreetId,
   streets: [Street],
-  asked: [StreetId],
+  granted: [StreetId],
   money: Int,
 ) -> Bool {
   raise >= 0 and every more in 0..=raise {
-    accepted_grants(streets, asked, money + more).has(street) == (more == raise)
+    accepted_grants(streets, granted, money + more).has(street) == (more == raise)
   }
 }
 
@@ -113,9 +118,9 @@ spec fn is_least_raise(
 // too dear, and then the raise has to cover that too.
 fn raise_for(job: Job, town: Town, decision: Decision) -> Dollars {
   proved require job.is_sound(town.streets)
-  spec asked = decision.granted + [job.street]
+  spec granted = decision.granted + [job.street]
   spec money = decision.budget + town.savings
-  claim is_least_raise(result, job.street, town.streets, asked, money)
+  claim is_least_raise(result, job.street, town.streets, granted, money)
 
   earlier = decision.granted[..decision.granted.find(job.street) else decision.granted.size]
   var raise: Dollars = 0
@@ -136,9 +141,9 @@ fn raise_for(job: Job, town: Town, decision: Decision) -> Dollars {
   }
 
   prove every more in 0..=raise {
-    accepted_grants(town.streets, asked, money + more).has(job.street) == (more == raise)
+    accepted_grants(town.streets, granted, money + more).has(job.street) == (more == raise)
   } by {
-    paid_if_it_fits(town.streets, asked, earlier.size, money + more)
+    paid_if_it_fits(town.streets, granted, earlier.size, money + more)
   }
 
   raise
@@ -149,11 +154,11 @@ fn money_left(town: Town, budget: Dollars, granted: [StreetId]) -> Int {
   claim result == left_after(town.streets, granted, budget + town.savings)
 
   plan = town.propose(:upkeep, budget, granted, Choices {})
-  plan.available - plan.granted.sum(id => {
+  plan.available - plan.accepted.sum(id => {
     job_for(id, town.streets[id])?.cost() else panic("an accepted grant has a job")
   })
 }
 
-spec fn left_after(streets: [Street], asked: [StreetId], money: Int) -> Int {
-  money - total_quote(streets, accepted_grants(streets, asked, money))
+spec fn left_after(streets: [Street], granted: [StreetId], money: Int) -> Int {
+  money - total_quote(streets, accepted_grants(streets, granted, money))
 }

@@ -15,7 +15,8 @@ pub const budget_step = 25_000
 
 pub type Budget = Int where 0 <= it <= most_budget
 
-// What the director settles at a hearing.
+// What the director settles at a hearing. `granted` has the requests that she said yes to, whether
+// or not the money covers them.
 pub data Decision { budget: Budget, granted: List<StreetId> = [], choices: Choices = Choices {} }
 
 pub type Year {
@@ -30,7 +31,7 @@ pub type Year {
   claim @upkeep.plan.hears(@decision.granted, @upkeep.before.streets)
   claim @upkeep.plan.choices == @decision.choices
   // Nothing ever jumps the second town's queue.
-  claim @worst_first.plan.granted.is_empty() and @worst_first.plan.choices == Choices {}
+  claim @worst_first.plan.accepted.is_empty() and @worst_first.plan.choices == Choices {}
 
 pub fn Year.given(self) -> read Given { @upkeep.given }
 
@@ -134,7 +135,7 @@ pub proof fn overdue_streets_come_first(run: Run, years: Int, plan: Plan) {
 
   spec streets = run.town(:upkeep, years).streets
   claim every job in plan.funded() {
-    plan.granted.has(job.street)
+    plan.accepted.has(job.street)
       or plan.choices.is_overdue(streets[job.street].wait)
       or every id, street in streets {
         not plan.choices.is_overdue(street.wait) or plan.funded().any(paid => paid.street == id)

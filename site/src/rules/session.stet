@@ -105,14 +105,20 @@ fn Session.unchanged_decision(self) -> Decision {
 
 pub fn Session.proposal(self, policy: Policy) -> Plan {
   spec town = @run.town(policy, @shown)
-  spec asked = if policy == :upkeep { @decision().granted } else { [] }
+  spec granted = if policy == :upkeep { @decision().granted } else { [] }
   spec choices = if policy == :upkeep { @decision().choices } else { Choices {} }
   claim result.spent <= @decision().budget + town.savings
-  claim result.is_right_for(town.streets, policy, @decision().budget + town.savings, asked, choices)
+  claim result.is_right_for(
+    town.streets,
+    policy,
+    @decision().budget + town.savings,
+    granted,
+    choices,
+  )
 
   decision = @decision()
-  granted = if policy == :upkeep { decision.granted } else { [] }
-  @town(policy).propose(policy, decision.budget, granted, @choices(policy))
+  grants = if policy == :upkeep { decision.granted } else { [] }
+  @town(policy).propose(policy, decision.budget, grants, @choices(policy))
 }
 
 // The choices that a town goes by in the coming year. The director has no say in the second town's.
@@ -199,7 +205,7 @@ proof fn runs_as_proposed(session: Session, run: Run) {
   } by {
     if session.proposal(policy) returns plan {
       streets = session.town(policy).streets
-      asked = if policy == :upkeep { year.decision.granted } else { [] }
+      granted = if policy == :upkeep { year.decision.granted } else { [] }
       only_one_plan_is_right(
         year.of(policy).plan,
         streets,
@@ -207,7 +213,7 @@ proof fn runs_as_proposed(session: Session, run: Run) {
         streets,
         policy,
         plan.available,
-        asked,
+        granted,
         plan.choices,
       )
     }

@@ -74,7 +74,7 @@ pub fn TownYear.new(
   choices: Choices = Choices {},
 ) -> TownYear {
   claim result.before == town and result.policy == policy and result.given == given
-  claim every id in result.plan.granted { granted.has(id) }
+  claim every id in result.plan.accepted { granted.has(id) }
   claim result.plan.hears(granted, town.streets) and result.plan.choices == choices
 
   plan = town.propose(policy, given.budget, granted, choices)

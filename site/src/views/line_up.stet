@@ -142,7 +142,7 @@ fn row_in_line(town: Town, plan: Plan, at: Int) -> Row {
     years_text: job.years_bought().to_fixed(1),
     value: plan.choices.value_of(job),
     value_text: words.value(job, plan.choices),
-    status: status(plan.granted.has(job.street), plan.funded_job(job.street) is not none),
+    status: status(plan.accepted.has(job.street), plan.funded_job(job.street) is not none),
   }
 }
 

@@ -118,7 +118,7 @@ fn outlook(id: StreetId, policy: Policy, street: Street) -> Text {
   place = plan.queue.find_where(job => job.street == id)
     else return "Nothing suits its last inspection. {words.why_no_work(street.inspection)}"
   price = words.price(plan.queue[place])
-  if plan.granted.has(id) { return "{price} It's funded, by request." }
+  if plan.accepted.has(id) { return "{price} It's funded, by request." }
   if place < plan.reach { return "{price} It's funded." }
   if plan.paid_from_rest().has(plan.queue[place]) { return "{price} It's paid from what's left." }
 

@@ -4,44 +4,44 @@ part of plan
 // A grant that the money doesn't cover is left out, so that it can't hold up all the other work.
 fn accept_grants(
   jobs: [Job],
-  asked: [StreetId],
+  granted: [StreetId],
   available: Dollars,
   streets: ProofOnly<[Street]>,
 ) -> List<StreetId> {
   proved require every job in jobs { job.is_sound(streets) }
   proved require has_no_street_twice(jobs) and leaves_no_street_out(jobs, streets)
-  claim every id in result { asked.has(id) and jobs.any(job => job.street == id) }
-  claim result == accepted_grants(streets, asked, available)
+  claim every id in result { granted.has(id) and jobs.any(job => job.street == id) }
+  claim result == accepted_grants(streets, granted, available)
   claim cost_of(result, jobs) == total_quote(streets, result) <= available
 
-  var granted = List<StreetId>(), left: Int = available
-  for at, id in asked {
-    invariant granted == accepted_grants(streets, asked[..at], available)
-    invariant left == available - total_quote(streets, granted) and left >= 0
-    invariant left == available - cost_of(granted, jobs)
+  var accepted = List<StreetId>(), left: Int = available
+  for at, id in granted {
+    invariant accepted == accepted_grants(streets, granted[..at], available)
+    invariant left == available - total_quote(streets, accepted) and left >= 0
+    invariant left == available - cost_of(accepted, jobs)
 
     job = jobs.first_where(it => it.street == id) else continue
-    if granted.has(id) or job.cost() > left { continue }
-    granted.push(id)
+    if accepted.has(id) or job.cost() > left { continue }
+    accepted.push(id)
     left -= job.cost()
   }
 
-  granted
+  accepted
 }
 
-pub spec fn Plan.hears(self, asked: [StreetId], streets: [Street]) -> Bool {
-  @granted == accepted_grants(streets, asked, @available)
+pub spec fn Plan.hears(self, granted: [StreetId], streets: [Street]) -> Bool {
+  @accepted == accepted_grants(streets, granted, @available)
 }
 
 // Requests are heard in the order that they were granted. Each is accepted, once, if some work
 // suits its street, and the money covers that as well as those that were accepted before it.
-pub spec fn accepted_grants(streets: [Street], asked: [StreetId], available: Int) -> [StreetId] {
-  claim every id in asked {
+pub spec fn accepted_grants(streets: [Street], granted: [StreetId], available: Int) -> [StreetId] {
+  claim every id in granted {
     result.has(id) or not (0 < quote(streets, id) <= available - total_quote(streets, result))
   }
 
-  id = asked.last() else return []
-  earlier = accepted_grants(streets, asked[..asked.size - 1], available)
+  id = granted.last() else return []
+  earlier = accepted_grants(streets, granted[..granted.size - 1], available)
   fits = 0 < quote(streets, id) <= available - total_quote(streets, earlier)
   if fits and not earlier.has(id) { earlier + [id] } else { earlier }
 }
@@ -59,6 +59,6 @@ pub spec fn total_quote(streets: [Street], ids: [StreetId]) -> Int {
   ids.sum(id => quote(streets, id))
 }
 
-spec fn cost_of(granted: [StreetId], jobs: [Job]) -> Int {
-  jobs.sum(job => if granted.has(job.street) { job.listed_cost() } else { 0 })
+spec fn cost_of(accepted: [StreetId], jobs: [Job]) -> Int {
+  jobs.sum(job => if accepted.has(job.street) { job.listed_cost() } else { 0 })
 }

@@ -4,15 +4,16 @@ part of plan
 fn put_in_order(
   take jobs: List<Job>,
   policy: Policy,
-  granted: [StreetId],
+  accepted: [StreetId],
   choices: Choices,
 ) -> List<Job> {
   proved require has_no_street_twice(jobs)
-  claim is_permutation(result, old jobs) and cost_of(granted, result) == cost_of(granted, old jobs)
-  claim grants_lead(result, granted) and policy.is_kept_by(result, granted, choices)
+  claim is_permutation(result, old jobs)
+    and cost_of(accepted, result) == cost_of(accepted, old jobs)
+  claim grants_lead(result, accepted) and policy.is_kept_by(result, accepted, choices)
 
   jobs.sort_by(
-    job => (not granted.has(job.street), policy.rank(job, choices), -job.idle_years, job.street)
+    job => (not accepted.has(job.street), policy.rank(job, choices), -job.idle_years, job.street)
   )
   jobs
 }
@@ -26,15 +27,15 @@ fn Policy.rank(self, job: Job, choices: Choices) -> (Int, Int) {
 }
 
 pub spec fn Plan.is_ranked_by(self, policy: Policy) -> Bool {
-  policy.is_kept_by(@queue, @granted, @choices)
+  policy.is_kept_by(@queue, @accepted, @choices)
 }
 
-// Only a granted request goes ahead of its turn.
-spec fn Policy.is_kept_by(self, queue: [Job], granted: [StreetId], choices: Choices) -> Bool {
+// Only an accepted grant goes ahead of its turn.
+spec fn Policy.is_kept_by(self, queue: [Job], accepted: [StreetId], choices: Choices) -> Bool {
   every later in 0..queue.size {
     every earlier in 0..later {
-      (granted.has(queue[earlier].street) or @allows(queue[earlier], queue[later], choices))
-        and @puts_ahead(queue[earlier], queue[later], granted, choices)
+      (accepted.has(queue[earlier].street) or @allows(queue[earlier], queue[later], choices))
+        and @puts_ahead(queue[earlier], queue[later], accepted, choices)
     }
   }
 }
@@ -45,10 +46,10 @@ spec fn Policy.puts_ahead(
   self,
   first: Job,
   second: Job,
-  granted: [StreetId],
+  accepted: [StreetId],
   choices: Choices,
 ) -> Bool {
-  if granted.has(first.street) != granted.has(second.street) { return granted.has(first.street) }
+  if accepted.has(first.street) != accepted.has(second.street) { return accepted.has(first.street) }
   is_allowed = @allows(first, second, choices)
   if is_allowed != @allows(second, first, choices) { return is_allowed }
   if first.idle_years != second.idle_years { return first.idle_years > second.idle_years }
@@ -64,10 +65,10 @@ spec fn Policy.allows(self, first: Job, second: Job, choices: Choices) -> Bool {
   choices.listed_value(first) >= choices.listed_value(second)
 }
 
-spec fn grants_lead(queue: [Job], granted: [StreetId]) -> Bool {
+spec fn grants_lead(queue: [Job], accepted: [StreetId]) -> Bool {
   every later in 0..queue.size {
     every earlier in 0..later {
-      granted.has(queue[earlier].street) or not granted.has(queue[later].street)
+      accepted.has(queue[earlier].street) or not accepted.has(queue[later].street)
     }
   }
 }

@@ -10,15 +10,15 @@ pub proof fn only_one_plan_is_right(
   others: [Street],
   policy: Policy,
   available: Int,
-  asked: [StreetId],
+  granted: [StreetId],
   choices: Choices,
 ) {
   require look_alike(streets, others)
-  require plan.is_right_for(streets, policy, available, asked, choices)
-  require other.is_right_for(others, policy, available, asked, choices)
+  require plan.is_right_for(streets, policy, available, granted, choices)
+  require other.is_right_for(others, policy, available, granted, choices)
   claim plan == other
 
-  same_grants(streets, others, asked, available)
+  same_grants(streets, others, granted, available)
   same_line(plan, streets, other, others, policy)
 }
 
@@ -45,15 +45,15 @@ pub proof fn sealing_only_adds_seals(
   on: Plan,
   streets: [Street],
   available: Int,
-  asked: [StreetId],
+  granted: [StreetId],
   choices: Choices,
 ) {
-  require off.is_right_for(streets, :upkeep, available, asked, Choices {
+  require off.is_right_for(streets, :upkeep, available, granted, Choices {
     ..choices,
     seals_with_rest: false,
   })
 
-  require on.is_right_for(streets, :upkeep, available, asked, Choices {
+  require on.is_right_for(streets, :upkeep, available, granted, Choices {
     ..choices,
     seals_with_rest: true,
   })

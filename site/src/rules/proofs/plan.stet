@@ -5,7 +5,7 @@ part of plan
 proof fn same_line(plan: Plan, streets: [Street], other: Plan, others: [Street], policy: Policy) {
   require look_alike(streets, others) and plan.is_for(streets) and other.is_for(others)
   require plan.is_ranked_by(policy) and other.is_ranked_by(policy)
-  require plan.available == other.available and plan.granted == other.granted
+  require plan.available == other.available and plan.accepted == other.accepted
   require plan.choices.counts_traffic == other.choices.counts_traffic
   require plan.choices.promise == other.choices.promise
   claim plan.queue == other.queue and plan.reach == other.reach
@@ -23,7 +23,7 @@ proof fn same_line(plan: Plan, streets: [Street], other: Plan, others: [Street],
   same_members_sorted(
     plan.queue,
     other.queue,
-    (a, b) => policy.puts_ahead(a, b, plan.granted, plan.choices),
+    (a, b) => policy.puts_ahead(a, b, plan.accepted, plan.choices),
   )
   stops_no_sooner(plan, other)
   stops_no_sooner(other, plan)
@@ -39,13 +39,13 @@ proof fn stops_no_sooner(plan: Plan, other: Plan) {
   }
 }
 
-proof fn same_grants(streets: [Street], others: [Street], asked: [StreetId], available: Int) {
+proof fn same_grants(streets: [Street], others: [Street], granted: [StreetId], available: Int) {
   require look_alike(streets, others)
-  claim accepted_grants(streets, asked, available) == accepted_grants(others, asked, available)
+  claim accepted_grants(streets, granted, available) == accepted_grants(others, granted, available)
 
-  if asked.size > 0 {
-    same_grants(streets, others, asked[..asked.size - 1], available)
-    earlier = accepted_grants(streets, asked[..asked.size - 1], available)
+  if granted.size > 0 {
+    same_grants(streets, others, granted[..granted.size - 1], available)
+    earlier = accepted_grants(streets, granted[..granted.size - 1], available)
     sum_same(earlier, id => quote(streets, id), id => quote(others, id))
   }
 }
@@ -62,57 +62,63 @@ proof fn just_the_accepted_are_paid(
   queue: [Job],
   reach: Int,
   seals: [Job],
+  accepted: [StreetId],
   granted: [StreetId],
-  asked: [StreetId],
   available: Int,
 ) {
   require 0 <= reach <= queue.size and total_cost(queue[..reach]) + total_cost(seals) <= available
   require reach == queue.size or total_cost(queue[..reach]) + queue[reach].listed_cost() > available
-  require grants_lead(queue, granted) and cost_of(granted, queue) <= available
+  require grants_lead(queue, accepted) and cost_of(accepted, queue) <= available
   require every job in queue[..reach] + seals {
-    granted.has(job.street)
-      or not asked.has(job.street)
-      or job.listed_cost() > available - cost_of(granted, queue)
+    accepted.has(job.street)
+      or not granted.has(job.street)
+      or job.listed_cost() > available - cost_of(accepted, queue)
   }
 
-  claim every at in reach..queue.size { not granted.has(queue[at].street) }
+  claim every at in reach..queue.size { not accepted.has(queue[at].street) }
   claim every at in 0..reach {
-    granted.has(queue[at].street) or not asked.has(queue[at].street)
+    accepted.has(queue[at].street) or not granted.has(queue[at].street)
   }
 
-  claim every job in seals { granted.has(job.street) or not asked.has(job.street) }
+  claim every job in seals { accepted.has(job.street) or not granted.has(job.street) }
 
-  grants_are_reached(queue, granted, reach, available)
+  grants_are_reached(queue, accepted, reach, available)
   prove every at in 0..reach {
-    granted.has(queue[at].street) or not asked.has(queue[at].street)
+    accepted.has(queue[at].street) or not granted.has(queue[at].street)
   } by {
-    paid_after_the_grants(queue, granted, reach, at)
+    paid_after_the_grants(queue, accepted, reach, at)
   }
 
-  prove every job in seals { granted.has(job.street) or not asked.has(job.street) } by {
-    paid_from_the_rest(queue, granted, reach, seals, job)
+  prove every job in seals { accepted.has(job.street) or not granted.has(job.street) } by {
+    paid_from_the_rest(queue, accepted, reach, seals, job)
   }
 }
 
 // If the grants come first and the money covers them, it can't run out before the last of them.
-proof fn grants_are_reached(queue: [Job], granted: [StreetId], count: Int, available: Int) {
-  require 0 <= count <= queue.size and cost_of(granted, queue) <= available
+proof fn grants_are_reached(queue: [Job], accepted: [StreetId], count: Int, available: Int) {
+  require 0 <= count <= queue.size and cost_of(accepted, queue) <= available
   require count == queue.size or total_cost(queue[..count]) + queue[count].listed_cost() > available
-  require grants_lead(queue, granted)
-  claim every at in count..queue.size { not granted.has(queue[at].street) }
+  require grants_lead(queue, accepted)
+  claim every at in count..queue.size { not accepted.has(queue[at].street) }
 }
 
 // Any other job that's paid for fits beside all of the grants.
-proof fn paid_after_the_grants(queue: [Job], granted: [StreetId], count: Int, at: Int) {
-  require 0 <= at < count <= queue.size and grants_lead(queue, granted)
-  claim granted.has(queue[at].street)
-    or cost_of(granted, queue) + queue[at].listed_cost() <= total_cost(queue[..count])
+proof fn paid_after_the_grants(queue: [Job], accepted: [StreetId], count: Int, at: Int) {
+  require 0 <= at < count <= queue.size and grants_lead(queue, accepted)
+  claim accepted.has(queue[at].street)
+    or cost_of(accepted, queue) + queue[at].listed_cost() <= total_cost(queue[..count])
 }
 
 // And so does a seal that's paid from what's left.
-proof fn paid_from_the_rest(queue: [Job], granted: [StreetId], count: Int, seals: [Job], job: Job) {
+proof fn paid_from_the_rest(
+  queue: [Job],
+  accepted: [StreetId],
+  count: Int,
+  seals: [Job],
+  job: Job,
+) {
   require 0 <= count <= queue.size and seals.has(job)
-  require every at in count..queue.size { not granted.has(queue[at].street) }
-  claim cost_of(granted, queue) + job.listed_cost()
+  require every at in count..queue.size { not accepted.has(queue[at].street) }
+  claim cost_of(accepted, queue) + job.listed_cost()
     <= total_cost(queue[..count]) + total_cost(seals)
 }
