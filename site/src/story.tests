@@ -127,7 +127,7 @@ test "an auditor who goes down Sealbury's list pays for the same jobs" (
       if price * job.lane_feet <= left and (name == "seal" or not has_skipped) {
         paid.push(job.street)
         left -= price * job.lane_feet
-      } else if choices.seals_with_rest and job.wait < (choices.promise?.years else 99) {
+      } else if choices.seals_with_whats_left and job.wait < (choices.promise?.years else 99) {
         has_skipped = true
       } else {
         break

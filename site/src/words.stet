@@ -14,7 +14,7 @@ pub table town_name(policy: Policy) -> Str {
 
 pub fn motto(policy: Policy, choices: Choices) -> Text {
   if policy == :worst_first { return "The twin town always fixes its worst streets first" }
-  sealing = if choices.seals_with_rest { ", and seals with what's left" } else { "" }
+  sealing = if choices.seals_with_whats_left { ", and seals with what's left" } else { "" }
   "{sealbury_motto(choices.counts_traffic, choices.promise is not none)}{sealing}"
 }
 

@@ -14,7 +14,7 @@ pub table Promise | years: Int {
 pub data Choices {
   counts_traffic: Bool = false,
   promise: Promise? = none,
-  seals_with_rest: Bool = false,
+  seals_with_whats_left: Bool = false,
 }
 
 // The standard that the table is held to. Only claims use it.

@@ -21,7 +21,7 @@ test "taking the grants away keeps each year's choices, and the budgets alone ha
   choices = each(
     Choices { counts_traffic: true },
     Choices { promise: :twenty },
-    Choices { seals_with_rest: true },
+    Choices { seals_with_whats_left: true },
   )
   last = Decision { budget: 1000 }
   run = play([Decision { budget: 110_000, granted: [1], choices }, last])

@@ -15,7 +15,7 @@ pub fn write(run: Run) -> Text {
   for year in run.years {
     text.add("-{year.decision.budget}")
     if year.decision.choices.counts_traffic { text.add("t") }
-    if year.decision.choices.seals_with_rest { text.add("s") }
+    if year.decision.choices.seals_with_whats_left { text.add("s") }
     if year.decision.choices.promise is some(promise) { text.add("w{promise.years}") }
     for street in year.decision.granted { text.add(".{street}") }
   }
@@ -47,7 +47,7 @@ fn read_decision(text: Str) -> Decision? {
   budget = funding.strip_suffix("t") else funding
   var choices = Choices {
     counts_traffic: funding.ends_with("t"),
-    seals_with_rest: switches.ends_with("s"),
+    seals_with_whats_left: switches.ends_with("s"),
   }
 
   if wait is some(years) {

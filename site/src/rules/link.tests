@@ -29,8 +29,8 @@ test "a link says which years sealed with what's left" {
   text = "12-150000tsw10.2-0s-0t"
   run = read_run(text, hamlet) else panic("it's a good link")
   expect run.years.map(year => year.decision.choices) == [
-    Choices { counts_traffic: true, promise: :ten, seals_with_rest: true },
-    Choices { seals_with_rest: true },
+    Choices { counts_traffic: true, promise: :ten, seals_with_whats_left: true },
+    Choices { seals_with_whats_left: true },
     Choices { counts_traffic: true },
   ]
   expect write(run) == text

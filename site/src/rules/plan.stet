@@ -29,8 +29,11 @@ pub type Plan {
   claim @reach == @queue.size
     or total_cost(@queue[..@reach]) + @queue[@reach].listed_cost() > @available
   claim @paid
-    == @queue[..@reach]
-      + late_seals(@queue[@reach..], @available - total_cost(@queue[..@reach]), @choices)
+    == @queue[..@reach] + sealed_with_whats_left(
+      @queue[@reach..],
+      @available - total_cost(@queue[..@reach]),
+      @choices,
+    )
   // Only work that's in line is paid for, and no street is paid for twice.
   claim every job in @paid { @queue.has(job) }
   claim has_no_street_twice(@paid)
@@ -68,7 +71,7 @@ pub fn Plan.new(
   accepted = accept_grants(jobs, granted, available, proof_only(streets))
   queue = put_in_order(jobs, policy, accepted, choices)
   (reach, spent_in_turn) = pay_in_turn(queue, available)
-  seals = seal_with(available - spent_in_turn, queue[reach..], choices)
+  seals = seal_with_whats_left(available - spent_in_turn, queue[reach..], choices)
   proof just_the_accepted_are_paid(queue, reach, seals, accepted, granted, available)
 
   paid = queue[..reach] + seals
@@ -99,13 +102,13 @@ pub spec fn Plan.is_for(self, streets: [Street]) -> Bool {
 
 pub fn Plan.funded(self) -> [Job] {
   claim @queue[..@reach].is_prefix_of(result)
-  claim @choices.seals_with_rest or result == @queue[..@reach]
+  claim @choices.seals_with_whats_left or result == @queue[..@reach]
 
   @paid
 }
 
 // The funded seals that come after a job that was too dear.
-pub fn Plan.paid_from_rest(self) -> [Job] { @paid[@reach..] }
+pub fn Plan.seals_paid_with_whats_left(self) -> [Job] { @paid[@reach..] }
 
 pub fn Plan.left_over(self) -> Dollars {
   claim result + total_cost(@funded()) == @available

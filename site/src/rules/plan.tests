@@ -131,7 +131,7 @@ const blocked: List<Street> = [
 ]
 
 fn sealing(money: Dollars, promise: Promise? = none, granted: List<StreetId> = []) -> Plan {
-  choices = Choices { counts_traffic: true, promise, seals_with_rest: true }
+  choices = Choices { counts_traffic: true, promise, seals_with_whats_left: true }
   Plan(blocked, :upkeep, money, granted, choices: choices)
 }
 
@@ -151,8 +151,10 @@ test "what's left pays for no other work, however cheap, and the rest is saved" 
 
 test "only the seals behind a job that's too dear are paid from what's left" {
   plan = sealing(52_000)
-  expect funded_streets(plan) == [0, 1, 3] and plan.paid_from_rest().map(job => job.street) == [3]
-  expect sealing(57_300).paid_from_rest().is_empty() and sealing(57_300).funded().size == 5
+  expect funded_streets(plan) == [0, 1, 3]
+    and plan.seals_paid_with_whats_left().map(job => job.street) == [3]
+  expect sealing(57_300).seals_paid_with_whats_left().is_empty()
+    and sealing(57_300).funded().size == 5
 }
 
 test "a grant is paid before what's left is counted, and only once" {

@@ -73,7 +73,7 @@ test "what a request pushes out follows both choices" {
 test "a seal that's paid from what's left is already planned, and a grant can push it out" {
   // A $42,000 repaving heads the line, and then come a $4,000 seal and a $13,000 overlay.
   town = Town { streets: [waiting_street(:arterial, 300, 0), side_street(600), side_street(400)] }
-  choices = Choices { counts_traffic: true, seals_with_rest: true }
+  choices = Choices { counts_traffic: true, seals_with_whats_left: true }
   decision = Decision { budget: 16_999, choices }
   expect prospect_of(1, town, decision) is :planned(_)
   :affordable(_, displaced) = prospect_of(2, town, decision) else panic("it can be granted")

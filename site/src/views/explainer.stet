@@ -47,7 +47,7 @@ pub view Explainer() {
         "{words.promise_rule(promise)} Even a seal waits until they're all paid for."
       </p>
     }
-    if @choices.seals_with_rest {
+    if @choices.seals_with_whats_left {
       <p class="caveat">
         "A seal can be paid for while a job ahead of it waits. {words.sealing_rule(@choices)}"
       </p>

@@ -84,7 +84,7 @@ view Proposal(policy: Policy) {
       (overdue, paid_for) = @plan.count_overdue()
       <p class="overdue">
         {describe_overdue(overdue, paid_for)}
-        if @plan.choices.seals_with_rest and @plan.is_saving_for_overdue() {
+        if @plan.choices.seals_with_whats_left and @plan.is_saving_for_overdue() {
           " {words.saving_for_overdue}"
         }
       </p>

@@ -103,7 +103,7 @@ view Introduction() {
 
 fn how_towns_spend(choices: Choices) -> Text {
   rule = "works down its list until the next job costs more than it has left, and saves the rest."
-  if not choices.seals_with_rest { return "Each town {rule}" }
+  if not choices.seals_with_whats_left { return "Each town {rule}" }
   "Worstead {rule} {words.sealing_rule(choices)}"
 }
 

@@ -20,8 +20,8 @@ pub view Priorities() {
       <input
         type="checkbox"
         role="switch"
-        checked={@choices.seals_with_rest}
-        on.change={state.set_choices(Choices { ..@choices, seals_with_rest: checked })}
+        checked={@choices.seals_with_whats_left}
+        on.change={state.set_choices(Choices { ..@choices, seals_with_whats_left: checked })}
       />
     </label>
     <div class="promise">

@@ -1,17 +1,18 @@
 // Sealing with what's left. The code comes first, and then its standard.
 part of plan
 
-fn seal_with(rest: Dollars, unreached: [Job], choices: Choices) -> List<Job> {
-  claim result == late_seals(unreached, rest, choices)
+fn seal_with_whats_left(whats_left: Dollars, unreached: [Job], choices: Choices) -> List<Job> {
+  claim result == sealed_with_whats_left(unreached, whats_left, choices)
 
-  if not choices.seals_with_rest or has_overdue(unreached, choices) { return [] }
-  var seals = List<Job>(), left: Int = rest
+  if not choices.seals_with_whats_left or has_overdue(unreached, choices) { return [] }
+  var seals = List<Job>(), unspent: Int = whats_left
   for at, job in unreached {
-    invariant seals == seals_covered(unreached[..at], rest) and left == rest - total_cost(seals)
+    invariant seals == seals_covered(unreached[..at], whats_left)
+      and unspent == whats_left - total_cost(seals)
 
-    if job.treatment != :seal or job.cost() > left { continue }
+    if job.treatment != :seal or job.cost() > unspent { continue }
     seals.push(job)
-    left -= job.cost()
+    unspent -= job.cost()
   }
 
   seals
@@ -23,11 +24,14 @@ fn has_overdue(jobs: [Job], choices: Choices) -> Bool {
   jobs.any(job => choices.is_overdue(job.wait))
 }
 
-// The seals that `left` pays for, among the jobs that the money didn't reach in their turn. There
-// are none while one of those jobs is overdue, since the town has promised to save for it.
-spec fn late_seals(unreached: [Job], left: Int, choices: Choices) -> [Job] {
-  if not choices.seals_with_rest or unreached.any(job => choices.is_overdue(job.wait)) { return [] }
-  seals_covered(unreached, left)
+// The seals that what's left pays for, among the jobs that the money didn't reach in their turn.
+// There are none while one of those jobs is overdue, since the town has promised to save for it.
+spec fn sealed_with_whats_left(unreached: [Job], whats_left: Int, choices: Choices) -> [Job] {
+  if not choices.seals_with_whats_left or unreached.any(job => choices.is_overdue(job.wait)) {
+    return []
+  }
+
+  seals_covered(unreached, whats_left)
 }
 
 // Each seal is paid for, in order, if the money covers it as well as the earlier ones.

@@ -50,12 +50,12 @@ pub proof fn sealing_only_adds_seals(
 ) {
   require off.is_right_for(streets, :upkeep, available, granted, Choices {
     ..choices,
-    seals_with_rest: false,
+    seals_with_whats_left: false,
   })
 
   require on.is_right_for(streets, :upkeep, available, granted, Choices {
     ..choices,
-    seals_with_rest: true,
+    seals_with_whats_left: true,
   })
 
   claim on.queue == off.queue and off.funded().is_prefix_of(on.funded())
@@ -67,7 +67,7 @@ pub proof fn sealing_only_adds_seals(
 // With it on, the town saves no money that would cover a waiting seal, unless an overdue street is
 // waiting too.
 pub proof fn no_seal_waits_beside_its_money(plan: Plan) {
-  require plan.choices.seals_with_rest and has_no_street_twice(plan.queue)
+  require plan.choices.seals_with_whats_left and has_no_street_twice(plan.queue)
   require every job in plan.queue {
     plan.funded().has(job) or not plan.choices.is_overdue(job.wait)
   }

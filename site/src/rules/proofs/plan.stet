@@ -90,7 +90,7 @@ proof fn just_the_accepted_are_paid(
   }
 
   prove every job in seals { accepted.has(job.street) or not granted.has(job.street) } by {
-    paid_from_the_rest(queue, accepted, reach, seals, job)
+    whats_left_comes_after_the_grants(queue, accepted, reach, seals, job)
   }
 }
 
@@ -110,7 +110,7 @@ proof fn paid_after_the_grants(queue: [Job], accepted: [StreetId], count: Int, a
 }
 
 // And so does a seal that's paid from what's left.
-proof fn paid_from_the_rest(
+proof fn whats_left_comes_after_the_grants(
   queue: [Job],
   accepted: [StreetId],
   count: Int,
