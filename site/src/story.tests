@@ -147,7 +147,7 @@ test "a request that's said to be paid from savings is, when the year is run bot
     (passed, decision) = (run.years.size, year.decision)
     for request in requests_after(run, passed) {
       prospect = prospect_of(request.street, year.upkeep.before, decision)
-      :from_savings(job, next, saved_without, saved_with) = prospect else continue
+      :affordable(job, :savings(next, saved_without, saved_with)) = prospect else continue
       others = decision.granted.filter(id => id != request.street)
       var refused = run, granted = run
       refused.advance(Decision { ..decision, granted: others })

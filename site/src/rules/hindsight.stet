@@ -43,14 +43,16 @@ pub fn budget_to_match(run: Run, score: Int) -> Int? {
   none
 }
 
-pub data Wait { street: StreetId, years: Int }
+// How many years a street ended truly poor or failed, in all. A street's wait is another thing,
+// which goes by its inspections and starts again after any work.
+pub data BadYears { street: StreetId, years: Int }
 
-// Upkeep has losers too. This is the street that ended the most years poor or failed under it.
-pub fn longest_wait(run: Run) -> Wait? {
-  waits = List.filled_by(run.start.streets.size, street => {
+// Upkeep has losers too. This is the street that had the most bad years under it.
+pub fn most_bad_years(run: Run) -> BadYears? {
+  tallies = List.filled_by(run.start.streets.size, street => {
     years = run.years.count(year => year.upkeep.after.streets[street].pavement.grade().is_bad())
-    Wait { street, years }
+    BadYears { street, years }
   })
 
-  waits.filter(wait => wait.years > 0).max_by(wait => wait.years)
+  tallies.filter(tally => tally.years > 0).max_by(tally => tally.years)
 }

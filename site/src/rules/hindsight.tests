@@ -37,8 +37,8 @@ test "the budget to match is the first that's enough" {
   expect budget_to_match(run, 100) is none
 }
 
-test "the longest wait counts the years that a street ended in a bad state" {
+test "a street's bad years are those that it ended poor or failed" {
   run = play([42_000, 0, 0].map(budget => Decision { budget }))
-  expect longest_wait(run) == Wait { street: 1, years: 3 }
-  expect longest_wait(play([Decision { budget: 147_000 }])) is none
+  expect most_bad_years(run) == BadYears { street: 1, years: 3 }
+  expect most_bad_years(play([Decision { budget: 147_000 }])) is none
 }

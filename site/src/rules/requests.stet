@@ -48,14 +48,18 @@ fn next_requests(earlier: [Request], town: Town, edit rng: random.Rng) -> List<R
 
 fn is_bad(town: Town, street: StreetId) -> Bool { town.streets[street].pavement.grade().is_bad() }
 
-// Where a request stands. `displaced` has the work that's only funded without it. If there's no
-// such work, it's paid from what the town was saving for `next`, the first unpaid job in line.
+// Where a request stands.
 pub type Prospect =
   | nothing_suits
   | planned(job: Job)
-  | affordable(job: Job, displaced: List<Job>)
-  | from_savings(job: Job, next: Job, saved_without: Int, saved_with: Int)
+  | affordable(job: Job, sacrifice: Sacrifice)
   | too_dear(job: Job, shortfall: Int)
+
+// What a grant costs the town. `displaced` has the work that's only funded without it. If there's
+// no such work, it's paid from what the town was saving for `next`, the first unpaid job in line.
+pub type Sacrifice =
+  | work(displaced: List<Job>)
+  | savings(next: Job, saved_without: Int, saved_with: Int)
 
 pub fn prospect_of(street: StreetId, town: Town, decision: Decision) -> Prospect {
   spec granted = decision.granted + [street]
@@ -65,16 +69,16 @@ pub fn prospect_of(street: StreetId, town: Town, decision: Decision) -> Prospect
   // The work that a resident is offered suits her street's last inspection too.
   claim match result {
     :nothing_suits => quote(town.streets, street) == 0
-    :planned(job) | :affordable(job, _) | :from_savings(job, _, _, _) | :too_dear(job, _) =>
+    :planned(job) | :affordable(job, _) | :too_dear(job, _) =>
       job.street == street and job.is_sound(town.streets)
   }
 
   // A request is only called affordable if granting it gets it paid, and too dear if it doesn't.
-  claim if result is :affordable(_, _) | :from_savings(_, _, _, _) { accepted.has(street) }
+  claim if result is :affordable(_, _) { accepted.has(street) }
   claim if result is :too_dear(_, _) { not accepted.has(street) }
 
   // No grant is free, so one that's said to cost other work has some work to name.
-  claim if result is :affordable(_, displaced) { not displaced.is_empty() }
+  claim if result is :affordable(_, :work(displaced)) { not displaced.is_empty() }
 
   // A raise of the shortfall gets it paid, and no smaller raise does.
   claim if result is :too_dear(_, shortfall) {
@@ -91,15 +95,11 @@ pub fn prospect_of(street: StreetId, town: Town, decision: Decision) -> Prospect
   if if_granted.funded_job(street) is none { return :too_dear(job, raise_for(job, town, decision)) }
 
   displaced = if_refused.funded().filter(other => if_granted.funded_job(other.street) is none)
-  if not displaced.is_empty() { return :affordable(job, displaced) }
+  if not displaced.is_empty() { return :affordable(job, :work(displaced)) }
 
   // The request went unpaid without a grant, so the money did stop somewhere.
-  :from_savings(
-    job,
-    if_refused.queue[if_refused.reach],
-    if_refused.left_over(),
-    if_granted.left_over(),
-  )
+  next = if_refused.queue[if_refused.reach]
+  :affordable(job, :savings(next, if_refused.left_over(), if_granted.left_over()))
 }
 
 spec fn is_least_raise(

@@ -10,8 +10,8 @@ fn outlook(street: StreetId, budget: Int, granted: List<StreetId> = []) -> Text 
   match prospect_of(street, hamlet, Decision { budget, granted }) {
     :nothing_suits => "nothing suits"
     :planned(_) => "planned"
-    :affordable(_, displaced) => "displaces {displaced.map(job => "{job.street}").join(" ")}"
-    :from_savings(_, next, without, saved) => "saves {saved} of {without} for {next.street}"
+    :affordable(_, :work(displaced)) => "displaces {displaced.map(job => "{job.street}").join(" ")}"
+    :affordable(_, :savings(next, without, saved)) => "saves {saved} of {without} for {next.street}"
     :too_dear(_, shortfall) => "short by {shortfall}"
   }
 }
@@ -31,7 +31,7 @@ test "a request that's paid from savings names the first unpaid job, before and 
     choices: Choices { counts_traffic: true },
   }
 
-  :from_savings(_, next, without, saved) =
+  :affordable(_, :savings(next, without, saved)) =
     prospect_of(1, town, decision) else panic("it has no rival")
   expect (next.street, without, saved) == (0, 41_000, 28_000)
 }
@@ -52,7 +52,7 @@ test "a shortfall counts an earlier grant that would take the new money first" {
   expect outlook(0, 40_000, granted: [1]) == "short by 107000"
 }
 
-test "what a request pushes out follows both choices" {
+test "what a request pushes out follows counting traffic, and a promise" {
   // The money pays for any one of these rebuilds.
   town = Town {
     streets: [
@@ -64,7 +64,8 @@ test "what a request pushes out follows both choices" {
   expect prospect_of(0, town, Decision { budget: 105_000 }) is :planned(_)
   for (choices, loser) in [(Choices { counts_traffic: true }, 1), (Choices { promise: :five }, 2)] {
     decision = Decision { budget: 105_000, choices }
-    :affordable(_, displaced) = prospect_of(0, town, decision) else panic("it can be granted")
+    :affordable(_, :work(displaced)) =
+      prospect_of(0, town, decision) else panic("it can be granted")
     expect displaced.map(job => job.street) == [loser]
     expect prospect_of(loser, town, decision) is :planned(_)
   }
@@ -76,7 +77,7 @@ test "a seal that's paid from what's left is already planned, and a grant can pu
   choices = Choices { counts_traffic: true, seals_with_whats_left: true }
   decision = Decision { budget: 16_999, choices }
   expect prospect_of(1, town, decision) is :planned(_)
-  :affordable(_, displaced) = prospect_of(2, town, decision) else panic("it can be granted")
+  :affordable(_, :work(displaced)) = prospect_of(2, town, decision) else panic("it can be granted")
   expect displaced.map(job => job.street) == [1]
 }
 
@@ -113,12 +114,13 @@ test "what a resident is told comes true" (thousands: u8, granted: List<Few>, st
   match prospect_of(street, hamlet, decision) {
     :nothing_suits => panic("some work suits each of these streets")
     :planned(_) => expect if_refused.has(street) and if_granted.has(street)
-    :affordable(_, displaced) => {
+    :affordable(_, :work(displaced)) => {
       expect if_granted.has(street) and not if_refused.has(street)
       expect displaced.map(job => job.street).sorted()
         == if_refused.filter(id => not if_granted.has(id))
     }
-    :from_savings(_, _, _, _) => panic("each of these jobs costs more than those ahead of it")
+    :affordable(_, :savings(_, _, _)) =>
+      panic("each of these jobs costs more than those ahead of it")
     :too_dear(_, shortfall) => {
       expect shortfall > 0 and not if_granted.has(street)
       enough = grant.budget + shortfall

@@ -118,7 +118,7 @@ test "neither list says that each town stops at a dear job, once Sealbury doesn'
     .starts_with("Worstead {stops} When a job is too dear, Sealbury goes on down its list,")
 }
 
-test "Worstead's list has its own waits, and neither choice changes it" {
+test "Worstead's list has its own waits, and no choice changes it" {
   tab = open_tab("/")
   tab.type("Year", "10")
   tab.click("Who's next")
@@ -130,9 +130,10 @@ test "Worstead's list has its own waits, and neither choice changes it" {
     .starts_with("{blocks[id].name} | {year.before.streets[id].wait} years |")
   before = tab.texts(css(".papers .line-up"))
   expect before[0].contains("Days per dollar")
-  tab.click("Count traffic")
-  tab.click("5 years")
-  expect tab.texts(css(".papers .line-up")) == before
+  for choice in ["Count traffic", "5 years", "Seal with what's left"] {
+    tab.click(choice)
+    expect tab.texts(css(".papers .line-up")) == before
+  }
 }
 
 test "the books add up to the dollar, through a cut" {

@@ -31,7 +31,7 @@ view Petition(number: Int, request: Request) {
     </p>
     <q>{residents.speech(request)}</q>
     <p class="prospect">{describe(request, @prospect, @is_granted)}</p>
-    if @is_granted or @prospect is :affordable(_, _) | :from_savings(_, _, _, _) {
+    if @is_granted or @prospect is :affordable(_, _) {
       label = if @is_granted { "Withdraw" } else { "Grant" }
       <button
         class="small"
@@ -55,11 +55,11 @@ fn describe(request: Request, prospect: Prospect, is_granted: Bool) -> Text {
       outcome = if is_granted { ", so the grant won't be paid" } else { "" }
       "{words.price(job)} The town is {words.dollars(shortfall)} short{outcome}."
     }
-    :affordable(job, displaced) => {
+    :affordable(job, :work(displaced)) => {
       verb = if is_granted { "Granted. It pushes" } else { "It would push" }
       "{words.price(job)} {verb} out {words.work(displaced)}."
     }
-    :from_savings(job, next, saved_without, saved_with) => {
+    :affordable(job, :savings(next, saved_without, saved_with)) => {
       (spends, saves) = if is_granted {
         ("Granted. It spends money that was", "saves")
       } else {

@@ -28,14 +28,14 @@ pub view Priorities() {
       <span aria-hidden="true">"Longest wait, in\u{a0}years"</span>
       // These are buttons, since in a select the N key would pick "No promise", and not run a year.
       <div class="segmented" role="group" aria-label="Longest wait">
-        <Wait promise={none}/>
-        for promise in Promise.all { <Wait promise={promise}/> }
+        <PromiseButton promise={none}/>
+        for promise in Promise.all { <PromiseButton promise={promise}/> }
       </div>
     </div>
   </div>
 }
 
-view Wait(promise: Promise?) {
+view PromiseButton(promise: Promise?) {
   live choices = state.session.decision().choices
 
   <button

@@ -102,9 +102,10 @@ test "pressing the promise that's already made doesn't confirm a change that's h
   expect tab.address() == "/?run=7-400000-400000w15"
 }
 
-test "an old link opens with both choices off" {
+test "an old link opens with all three choices off" {
   tab = open_tab("/?run=7-400000-325000.2")
   expect tab.texts(css(".clock")) == ["Year 2 of 30"] and chosen(tab) == (false, "No promise")
+  expect not tab.is_checked(sealing)
   expect ending(tab) == "56, 53%" and ending(tab, policy: "worst_first") == "25, 91%"
 }
 

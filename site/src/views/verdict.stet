@@ -49,17 +49,19 @@ pub view Verdict() {
     <ul>
       if @ours.score > @theirs.score { <li>{catching_up(@ours, @given)}</li> }
       <li>{grants(@ours)}</li>
-      if hindsight.longest_wait(state.session.run) is some(wait) {
+      if hindsight.most_bad_years(state.session.run) is some(worst) {
         <li>
           "Somebody always waits. In Sealbury, "
-          <button class="link" on.click={state.show_street(wait.street)}>
-            {blocks[wait.street].name}
+          <button class="link" on.click={state.show_street(worst.street)}>
+            {blocks[worst.street].name}
           </button>
-          " was poor or failed for {wait.years} of the {last_year} years."
+          " was poor or failed for {worst.years} of the {last_year} years."
         </li>
       }
     </ul>
-    <button class="primary" on.click={state.pause_and_move(0)}>"Go back, and decide differently"</button>
+    <button class="primary" on.click={state.pause_and_move(0)}>
+      "Go back, and decide differently"
+    </button>
   </aside>
 }
 
@@ -96,7 +98,7 @@ fn cost_of_choices(run: Run) -> List<Pair> {
 
 fn results_of(run: Run) -> (Text, Text, Text) {
   ours = standing(run, :upkeep, run.years.size)
-  ("{ours.score}", "{ours.rough_driving}%", "{hindsight.longest_wait(run)?.years else 0}")
+  ("{ours.score}", "{ours.rough_driving}%", "{hindsight.most_bad_years(run)?.years else 0}")
 }
 
 fn headline(lead: Int) -> Text {
