@@ -1,10 +1,6 @@
 // A run that page tests work out for themselves, to compare with what the page shows.
 import ./map/atlas
-import ./rules/run { Decision, Run }
+import ./rules/plays { play_steadily }
+import ./rules/run { Run }
 
-pub fn usual_run(years: Int) -> Run {
-  var run = Run(7, atlas.starting_town)
-  for _ in 0..years { run.advance(Decision { budget: 400_000 }) }
-
-  run
-}
+pub fn usual_run(years: Int) -> Run { play_steadily(7, atlas.starting_town, 400_000, years: years) }

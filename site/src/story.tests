@@ -1,26 +1,23 @@
 // Whole runs of the real town. These check what the page says in general, and audit its rules with
 // plain arithmetic that shares nothing with the planner.
-import ./map/atlas
+import ./map/atlas { starting_town }
 import ./rules/choices { Choices }
 import ./rules/conditions { Seed }
 import ./rules/figures { standing }
 import ./rules/plan { Policy }
+import ./rules/plays { Hearing, play_hearings, play_steadily }
 import ./rules/requests { prospect_of, requests_after }
 import ./rules/run { Budget, Decision, Run, most_budget }
 
 test "on the usual budget, upkeep ends well ahead whatever the winters" (seed: Seed) {
-  var run = Run(seed, atlas.starting_town)
-  while not run.is_over() { run.advance(Decision { budget: atlas.usual_budget }) }
-
+  run = play_steadily(seed, starting_town, atlas.usual_budget)
   (ours, theirs) = (standing(run, :upkeep, 30), standing(run, :worst_first, 30))
   expect ours.score >= theirs.score + 15
   expect ours.potholes < theirs.potholes and ours.backlog < theirs.backlog
 }
 
 fn lead_on_largest_budget(seed: Seed) -> Int {
-  var run = Run(seed, atlas.starting_town)
-  while not run.is_over() { run.advance(Decision { budget: most_budget }) }
-
+  run = play_steadily(seed, starting_town, most_budget)
   standing(run, :upkeep, 30).score - standing(run, :worst_first, 30).score
 }
 
@@ -31,23 +28,12 @@ test "on the largest budget, the policy makes little difference" (seed: Seed) {
   expect lead_on_largest_budget(seed).abs() <= 11
 }
 
-// A hearing has a budget, a yes or a no to all of its requests, and the three choices.
-fn play(seed: Seed, hearings: [(Budget, Bool, Choices)]) -> Run {
-  var run = Run(seed, atlas.starting_town)
-  for (budget, says_yes, choices) in hearings {
-    asking = requests_after(run, run.years.size).map(request => request.street)
-    run.advance(Decision { budget, granted: if says_yes { asking } else { [] }, choices })
-  }
-
-  run
-}
-
-test "an auditor finds nothing wrong" (seed: Seed, hearings: List<(Budget, Bool, Choices)>) {
-  run = play(seed, hearings)
+test "an auditor finds nothing wrong" (seed: Seed, hearings: List<Hearing>) {
+  run = play_hearings(seed, starting_town, hearings)
   for policy in Policy.all {
     var bank = 0
     for passed, year in run.years {
-      bank += hearings[passed].0
+      bank += hearings[passed].budget
       for job in year.of(policy).plan.funded() {
         score = run.town(policy, passed).streets[job.street].inspection.found.score()
         (name, price) = price_list(score)
@@ -70,21 +56,19 @@ table price_list(score: Int) -> (Str, Int) {
 
 // These hearings come round again until the run is over, so that the waits grow long. Their budgets
 // are halved, or few streets would wait at all.
-fn thirty_of(hearings: [(Budget, Bool, Choices)]) -> List<(Budget, Bool, Choices)> {
-  List.filled_by(30, passed => {
-    (budget, says_yes, choices) = hearings[passed % hearings.size]
-    (budget / 2, says_yes, choices)
-  })
+fn play_lean_years(seed: Seed, hearings: [Hearing]) -> Run {
+  thirty = List.filled_by(30, passed => hearings[passed % hearings.size])
+  play_hearings(seed, starting_town, thirty.map(it => Hearing { ..it, budget: it.budget / 2 }))
 }
 
-type Hearings = List<(Budget, Bool, Choices)> where it.size >= 1
+type Hearings = List<Hearing> where it.size >= 1
 
 test "an auditor who counts the waits finds Sealbury's work in order" (
   seed: Seed,
   hearings: Hearings,
 ) {
   var waits = List.filled(atlas.blocks.size, 0)
-  for year in play(seed, thirty_of(hearings)).years {
+  for year in play_lean_years(seed, hearings).years {
     (plan, choices) = (year.upkeep.plan, year.decision.choices)
     promised = choices.promise?.years else 99
     turns = plan.queue.filter(job => not plan.accepted.has(job.street)).map(job => {
@@ -118,7 +102,7 @@ test "an auditor who goes down Sealbury's list pays for the same jobs" (
   seed: Seed,
   hearings: Hearings,
 ) {
-  for year in play(seed, thirty_of(hearings)).years {
+  for year in play_lean_years(seed, hearings).years {
     (plan, choices) = (year.upkeep.plan, year.decision.choices)
     var left = year.decision.budget + year.upkeep.before.savings
     var paid = List<Int>(), has_skipped = false
@@ -142,17 +126,18 @@ test "a request that's said to be paid from savings is, when the year is run bot
   seed: Seed,
   hearings: Hearings,
 ) {
-  var run = Run(seed, atlas.starting_town)
-  for year in play(seed, thirty_of(hearings)).years {
-    (passed, decision) = (run.years.size, year.decision)
+  run = play_lean_years(seed, hearings)
+  for passed, year in run.years {
+    decision = year.decision
     for request in requests_after(run, passed) {
       prospect = prospect_of(request.street, year.upkeep.before, decision)
       :affordable(job, :savings(next, saved_without, saved_with)) = prospect else continue
       others = decision.granted.filter(id => id != request.street)
-      var refused = run, granted = run
-      refused.advance(Decision { ..decision, granted: others })
-      granted.advance(Decision { ..decision, granted: decision.granted + [request.street] })
-      for (outcome, saved) in [(refused, saved_without), (granted, saved_with)] {
+      with_it = decision.granted + [request.street]
+      for (granted, saved) in [(others, saved_without), (with_it, saved_with)] {
+        var outcome = copy run
+        outcome.rewind_to(passed)
+        outcome.advance(Decision { ..decision, granted })
         plan = outcome.years[passed].upkeep.plan
         expect outcome.town(:upkeep, passed + 1).savings == saved
         expect plan.queue.first_where(it => not plan.funded().has(it)) == next
@@ -160,26 +145,22 @@ test "a request that's said to be paid from savings is, when the year is run bot
 
       expect saved_without - saved_with == job.cost()
     }
-
-    run.advance(decision)
   }
 }
 
 test "no choice changes anything in Worstead" (seed: Seed, hearings: Hearings) {
-  chosen = thirty_of(hearings)
-  plain = chosen.map(((budget, _, _)) => (budget, false, Choices {}))
-  expect play(seed, chosen).years.map(year => year.worst_first)
-    == play(seed, plain).years.map(year => year.worst_first)
+  plain = hearings.map(it => Hearing { ..it, grants_all: false, choices: Choices {} })
+  expect play_lean_years(seed, hearings).years.map(year => year.worst_first)
+    == play_lean_years(seed, plain).years.map(year => year.worst_first)
 }
 
 // Each year has another budget, and two years in three grant every request.
 fn spending_in_a_busy_run(seed: Seed, choices: Choices = Choices {}) -> List<Int> {
-  var run = Run(seed, atlas.starting_town)
-  for passed in 0..30 {
-    asking = requests_after(run, passed).map(request => request.street)
-    budget = (seed + passed * 7) % 29 * 25_000
-    run.advance(Decision { budget, granted: if passed % 3 == 0 { [] } else { asking }, choices })
-  }
+  hearings = List.filled_by(30, passed => {
+    Hearing { budget: (seed + passed * 7) % 29 * 25_000, grants_all: passed % 3 != 0, choices }
+  })
+
+  run = play_hearings(seed, starting_town, hearings)
 
   // Weighing a job by its year and its street tells apart two runs with the same total.
   Policy.all.map(policy => run.years.sum(year => {

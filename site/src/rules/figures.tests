@@ -1,5 +1,6 @@
 import ./conditions { Conditions }
 import ./pavement { Pavement }
+import ./plays { play }
 import ./run { Decision }
 import ./samples { side_street, waiting_street }
 import ./town { Given }
@@ -48,9 +49,7 @@ test "a year's potholes are counted after its work and its winter" {
 }
 
 test "a standing adds up only the years so far" {
-  var run = Run(1, hamlet)
-  for budget in [8000, 0, 900_000] { run.advance(Decision { budget }) }
-
+  run = play(1, hamlet, [8000, 0, 900_000].map(budget => Decision { budget }))
   expect standing(run, :upkeep, 0).spent == 0 and standing(run, :upkeep, 0).potholes == 0
   expect standing(run, :upkeep, 2).spent == 8000
   expect standing(run, :worst_first, 2).spent == 0

@@ -1,3 +1,4 @@
+import ./plays { Hearing, play_hearings }
 import ./samples { side_street }
 
 const hamlet = Town { streets: [50, 600, 300].map(life => side_street(life)) }
@@ -44,17 +45,8 @@ test "a link can't make a choice that a hearing doesn't offer" {
   ) is none
 }
 
-test "any run reads back from its link" (seed: Seed, years: List<(Budget, Bool, Choices)>) {
-  var run = Run(seed, hamlet)
-  for (budget, says_yes, choices) in years {
-    asking = requests_after(run, run.years.size).map(request => request.street)
-    run.advance(Decision {
-      budget: budget / 20,
-      granted: if says_yes { asking } else { [] },
-      choices,
-    })
-  }
-
+test "any run reads back from its link" (seed: Seed, hearings: List<Hearing>) {
+  run = play_hearings(seed, hamlet, hearings.map(it => Hearing { ..it, budget: it.budget / 20 }))
   expect read_run(write(run), hamlet) == run
 }
 

@@ -1,5 +1,6 @@
 import ./conditions { Seed }
 import ./pavement { Pavement }
+import ./plays { play, play_steadily }
 import ./samples { side_street, waiting_street }
 import ./street { Street }
 
@@ -87,17 +88,15 @@ test "a request can't get work that the last inspection doesn't call for" {
 }
 
 test "a resident comes back four times, unless the street is fixed" {
-  var run = Run(1, Town { streets: [side_street(50)] })
-  for budget in [0, 0, 0, 0, 0, 105_000] { run.advance(Decision { budget }) }
-
+  decisions = [0, 0, 0, 0, 0, 105_000].map(budget => Decision { budget })
+  run = play(1, Town { streets: [side_street(50)] }, decisions)
   asked = List.filled_by(7, years => requests_after(run, years).first()?.times_asked else 0)
   expect asked == [1, 2, 3, 4, 0, 1, 0]
 }
 
 test "a hearing has at most three requests, for different bad streets" (seed: Seed, years: u8) {
-  var run = Run(seed, Town { streets: List.filled_by(9, id => side_street(id * 100)) })
-  for _ in 0..years % 30 { run.advance(Decision { budget: 50_000 }) }
-
+  town = Town { streets: List.filled_by(9, id => side_street(id * 100)) }
+  run = play_steadily(seed, town, 50_000, years: years % 30)
   streets = requests_after(run, years % 30).map(it => it.street)
   expect streets.size <= 3 and Set.of(streets).size == streets.size
   expect streets.all(id => run.town(:upkeep, years % 30).streets[id].pavement.score() < 55)
@@ -132,8 +131,7 @@ test "what a resident is told comes true" (thousands: u8, granted: List<Few>, st
 
 // The streets that end the year better than they began it.
 fn treated_after(decision: Decision) -> List<StreetId> {
-  var run = Run(1, hamlet)
-  run.advance(decision)
+  run = play(1, hamlet, [decision])
   after = run.town(:upkeep, 1).streets
   [0, 1, 2, 3].filter(id => after[id].pavement.life > hamlet.streets[id].pavement.life)
 }

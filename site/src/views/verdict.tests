@@ -1,7 +1,7 @@
 import test_tabs { BrowserTab, css, open_tab }
 import ../map/atlas
 import ../readings { bars, only_text }
-import ../rules/run { Decision, Run }
+import ../rules/plays { play_steadily }
 
 with test_tabs
 
@@ -124,10 +124,7 @@ test "the report doesn't say that no budget would have matched, when one on the 
 }
 
 fn worstead_ends_on(seed: Int, budget: Int) -> Int {
-  var run = Run(seed, atlas.starting_town)
-  while not run.is_over() { run.advance(Decision { budget }) }
-
-  standing(run, :worst_first, 30).score
+  standing(play_steadily(seed, atlas.starting_town, budget), :worst_first, 30).score
 }
 
 fn number(text: Text?) -> Int { text?.to_int() else panic("it's a number") }
