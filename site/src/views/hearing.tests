@@ -70,14 +70,15 @@ test "a change to a year that was played can be taken back, with the later years
   expect tab.address() == "/?run=7-400000-250000-75000"
 }
 
-type WayForward = jump | drag | keys | play
+// How she comes back to a year that she changed, and tries to go past it.
+type Approach = jump | drag | keys | play
 
 test "coming forward again stops at a changed year, with the later years intact" {
   tab = open_tab("/?run=7-400000-250000-75000-900000")
   tab.type("Year", "2")
   tab.type("Yearly budget", "0")
   tab.type("Year", "0")
-  match each(WayForward.all) {
+  match each(Approach.all) {
     :jump => tab.type("Year", "4")
     :drag => for year in 1..=4 { tab.type("Year", "{year}") }
     :keys => for _ in 1..=4 { tab.press("n") }

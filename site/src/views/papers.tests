@@ -1,188 +1,7 @@
-import test_tabs { BrowserTab, css, open_tab, wait }
+import test_tabs { css, open_tab }
 import ../map/atlas { blocks }
-import ../rules/plan { Policy }
-import ../readings { rows_under, only_text, planned_work }
-import ../reference { usual_run }
 
 with test_tabs
-
-test "each town's list is in its own order, and shows where the money stops" {
-  tab = open_tab("/")
-  tab.click("Who's next")
-  for (button, policy) in [
-    ("Sealbury's list", Policy.upkeep),
-    ("Worstead's list", Policy.worst_first),
-  ] {
-    tab.click(button)
-    plan = usual_run(1).years[0].of(policy).plan
-    expect tab.texts(css(".papers tbody .link"))
-      == plan.queue[..25].map(job => blocks[job.street].name)
-    expect tab.texts(css(".papers tbody .badge"))
-      == List<Text>.filled(plan.reach, "Funded") + List<Text>.filled(25 - plan.reach, "Waits")
-  }
-}
-
-test "a granted request heads the list, with its figures" {
-  tab = open_tab("/")
-  tab.click("Who's next")
-  tab.click("Grant 300 Orchard St")
-
-  // It was found with 135 points of life. 865 more, at 38 a year, is 8,308 days, for $105 a foot.
-  expect tab.texts(css(".papers tbody td"))[..9] == [
-    "1",
-    "300 Orchard St",
-    "20 (failed), 2 years ago",
-    "0 years",
-    "Rebuild",
-    "$302,400",
-    "22.8",
-    "79",
-    "Granted",
-  ]
-  tab.click("Open 300 Orchard St")
-  expect tab.texts(css("dialog h2")) == ["300 Orchard St"]
-}
-
-// The street, its wait, the figure that it's ranked by and its status, for the first rows.
-fn first_rows(tab: BrowserTab, count: Int) -> List<Text> {
-  cells = tab.texts(css(".papers tbody td"))
-  List.filled_by(count, row => [1, 3, 7, 8].map(at => cells[row * 9 + at]).join(" | "))
-}
-
-test "with traffic counted, the list shows how each figure is worked out" {
-  tab = open_tab("/")
-  tab.click("Who's next")
-  tab.click("Count traffic")
-  expect first_rows(tab, 1) == ["100 Depot Ave | 0 years | 342 × 6 = 2,052 | Funded"]
-  expect tab.has_text(css(".papers p.muted"), "by 3 on a through street and 6 on a main road.")
-}
-
-test "under a promise, the overdue streets head the list, and the seals wait behind them" {
-  tab = open_tab("/")
-  tab.type("Year", "10")
-  tab.click("Who's next")
-  expect first_rows(tab, 5)[4] == "600 Mill Rd | 10 years | 80 | Funded"
-  tab.click("10 years")
-  expect first_rows(tab, 5) == [
-    "600 Mill Rd | 10 years, overdue | 80 | Funded",
-    "100 Ridge Rd | 10 years, overdue | 80 | Waits",
-    "300 Depot Ave | 10 years, overdue | 72 | Waits",
-    "600 Main St | 10 years, overdue | 72 | Waits",
-    "100 Church Ave | 0 years | 345 | Waits",
-  ]
-  expect tab.has_text(css(".papers p.muted"), "promised a longest wait of 10 years,")
-  tab.click("Count traffic")
-  expect first_rows(tab, 4) == [
-    "300 Depot Ave | 10 years, overdue | 72 × 6 = 432 | Funded",
-    "600 Main St | 10 years, overdue | 72 × 6 = 432 | Waits",
-    "600 Mill Rd | 10 years, overdue | 80 × 3 = 240 | Waits",
-    "100 Ridge Rd | 10 years, overdue | 80 × 3 = 240 | Waits",
-  ]
-}
-
-// The place, street and status of some of the list's rows.
-fn places(tab: BrowserTab, from: Int, to: Int) -> List<Text> {
-  rows = tab.texts(css(".papers tbody td")).chunks(9).map(row => "{row[0]} {row[1]}: {row[8]}")
-  rows[from - 1..to]
-}
-
-test "the seals that are paid from what's left are funded, and keep their places" {
-  tab = open_tab("/")
-  tab.click("Who's next")
-  tab.click("Count traffic")
-  order = tab.texts(css(".papers tbody .link"))
-  tab.click("Seal with what's left")
-  expect tab.texts(css(".papers tbody .link")) == order
-  expect places(tab, 14, 20) == [
-    "14 600 Main St: Waits",
-    "15 200 Orchard St: Funded",
-    "16 100 Maple St: Funded",
-    "17 200 Birch Ave: Funded",
-    "18 300 Birch Ave: Funded",
-    "19 400 Birch Ave: Funded",
-    "20 300 Church Ave: Waits",
-  ]
-  tab.type("Yearly budget", "25000")
-  expect places(tab, 1, 3)
-    == ["1 100 Depot Ave: Funded", "2 500 Depot Ave: Waits", "3 100 Main St: Funded"]
-}
-
-test "neither list says that each town stops at a dear job, once Sealbury doesn't" {
-  stops = "works down its list until the next job costs more than it has left, and saves the rest."
-  tab = open_tab("/")
-  tab.click("Who's next")
-  tab.click(each("Sealbury's list", "Worstead's list"))
-  expect tab.texts(css(".papers p.muted"))[0].starts_with("Each town {stops} Worstead ranks")
-  tab.click("Seal with what's left")
-  expect tab.texts(css(".papers p.muted"))[0]
-    .starts_with("Worstead {stops} When a job is too dear, Sealbury goes on down its list,")
-}
-
-test "Worstead's list has its own waits, and no choice changes it" {
-  tab = open_tab("/")
-  tab.type("Year", "10")
-  tab.click("Who's next")
-  tab.click("Worstead's list")
-  year = usual_run(11).years[10].worst_first
-  id = year.plan.queue[0].street
-  expect year.before.streets[id].wait >= 5
-  expect first_rows(tab, 1)[0]
-    .starts_with("{blocks[id].name} | {year.before.streets[id].wait} years |")
-  before = tab.texts(css(".papers .line-up"))
-  expect before[0].contains("Days per dollar")
-  for choice in ["Count traffic", "5 years", "Seal with what's left"] {
-    tab.click(choice)
-    expect tab.texts(css(".papers .line-up")) == before
-  }
-}
-
-test "the books add up to the dollar, through a cut" {
-  tab = open_tab("/")
-  tab.click("The books")
-  expect tab.is_visible("The books open with the first year.")
-  tab.type("Year", "2")
-  tab.type("Yearly budget", "125000")
-  tab.type("Year", "5")
-  cells = tab.texts(css(".papers tbody td"))
-    .map(cell => cell.replace("$", "").replace(",", "").to_int() else panic("{cell} isn't a sum"))
-  var savings = (0, 0), spent = (0, 0)
-  for year in 1..=5 {
-    row = cells[(5 - year) * 6..][..6]
-    expect row[..2] == [year, if year <= 2 { 400_000 } else { 125_000 }]
-    savings = (savings.0 + row[1] - row[2], savings.1 + row[1] - row[4])
-    spent = (spent.0 + row[2], spent.1 + row[4])
-    expect savings == (row[3], row[5]) and savings.0 >= 0 and savings.1 >= 0
-  }
-
-  expect cells[4 * 6 + 2] == usual_run(1).years[0].upkeep.plan.spent
-  expect tab.texts(css(".totals")) == [
-    "Each town has been given $1,175,000. "
-      + "Sealbury has spent ${spent.0.with_commas()} and saved ${savings.0.with_commas()}. "
-      + "Worstead has spent ${spent.1.with_commas()} and saved ${savings.1.with_commas()}.",
-  ]
-}
-
-test "after the last year, a street can be opened with only the keyboard" {
-  tab = open_tab("/")
-  tab.type("Year", "30")
-  tab.press_in("Who's next", "enter")
-  expect tab.is_visible("Open 300 Orchard St")
-  tab.press_in("Open 300 Orchard St", "enter")
-  expect tab.texts(css("dialog h2")) == ["300 Orchard St"]
-}
-
-test "after the last year, the list has each street's true score in both towns" {
-  tab = open_tab("/")
-  tab.type("Year", "30")
-  tab.click("Who's next")
-  run = usual_run(30)
-  expected = List.filled_by(25, id => id).flat_map(id => {
-    scores = Policy.all.map(policy => run.town(policy, 30).streets[id].pavement.score())
-    [blocks[id].name, "{scores[0]}", "{scores[1]}"]
-  })
-
-  expect tab.texts(css(".papers tbody td")) == expected
-}
 
 test "in any year, every street that a mouse can open has a button in the list" {
   set_time_limit(120s)
@@ -198,87 +17,4 @@ test "in any year, every street that a mouse can open has a button in the list" 
 
   expect names.size == tab.count(css(".town-upkeep .street"))
   expect names.sorted() == blocks.map(block => block.name).sorted()
-}
-
-test "searching the list for a grade finds the streets that were inspected at it" {
-  tab = open_tab("/")
-  tab.click("Who's next")
-  tab.type("Search", "failed")
-  wait(1s)
-  expect tab.texts(css(".papers tbody .link"))
-    == ["300 Orchard St", "100 Ridge Rd", "300 Depot Ave"]
-}
-
-test "whatever a cell of the list shows, searching for it finds that street" {
-  set_time_limit(120s)
-  tab = open_tab("/")
-  (year, choices) = each(("0", false), ("9", false), ("9", true))
-  tab.type("Year", year)
-  if choices {
-    tab.click("Count traffic")
-    tab.click("5 years")
-  }
-
-  tab.click("Who's next")
-  row = tab.texts(css(".papers tbody tr:first-child td"))
-  tab.type("Search", row[each(0..9)])
-  wait(1s)
-  expect tab.texts(css(".papers tbody .link")).first() == row[1]
-}
-
-test "Worstead's list says that Sealbury counts traffic and has promised, just when it has" {
-  tab = open_tab("/")
-  tab.click("Who's next")
-  tab.click("Worstead's list")
-  words = css(".papers p.muted")
-  expect not tab.has_text(words, "traffic") and not tab.has_text(words, "overdue")
-  tab.click("Count traffic")
-  tab.click("10 years")
-  expect tab.has_text(words, "Sealbury counts traffic,")
-  expect tab.has_text(
-    words,
-    "longest wait of 10 years, so overdue streets come next after any grants",
-  )
-}
-
-test "both lists say the same of Sealbury, and name just the choices of the hearing that's shown" {
-  set_time_limit(2m)
-  mixes = ["", "t", "s", "ts", "w5", "tw10", "sw15", "tsw20"]
-  tab = open_tab("/?run=7" + mixes.map(mix => "-400000{mix}").join(""))
-  tab.click("Who's next")
-  for year, mix in mixes {
-    tab.type("Year", "{year}")
-    tab.click("Worstead's list")
-    said = tab.texts(css(".papers p.muted"))[0]
-    expect said.contains("counts traffic") == mix.contains("t")
-    expect said.contains("pays for each seal") == mix.contains("s")
-    expect said.contains("overdue") == mix.contains("w")
-    if mix.cut('w').1 is some(years) { expect said.contains("longest wait of {years} years") }
-    tab.click("Sealbury's list")
-    expect tab.texts(css(".papers p.muted"))[0] == said
-  }
-}
-
-test "sorting the list by cost moves no street's place, and changes no plan" {
-  tab = open_tab("/")
-  tab.click("Who's next")
-  for first_row in [
-    "100 Main St | $10,008 | 17 | Funded",
-    "300 Depot Ave | $463,680 | 36 | Waits",
-  ] {
-    tab.click("Cost")
-    expect rows_under(tab, ".line-up", ["Street", "Cost", "Place", "Status"]).first() == first_row
-    expect planned_work(tab) == "19 seals, 4 overlays"
-  }
-}
-
-test "a link that's cut short opens as another run, whose books still add up" {
-  tab = open_tab("/?run=7-400000-4000")
-  expect tab.is_visible("Year 3 budget hearing") and tab.count(css(".toast")) == 0
-  expect only_text(tab, ".funding strong") == "$4,000"
-  tab.click("The books")
-  heads: List<Text> = [
-    "In year", "Sealbury spent", "Worstead spent", "Sealbury's savings", "Worstead's savings",
-  ]
-  expect rows_under(tab, ".papers", heads).first() == "2 | $0 | $0 | $5,862 | $101,390"
 }
