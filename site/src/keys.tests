@@ -1,4 +1,5 @@
-import test_tabs { css, open_tab, wait }
+import test_tabs { open_tab, wait }
+import ./readings { year_shown }
 
 with test_tabs
 
@@ -6,12 +7,12 @@ test "the keys step, run and switch the maps" {
   tab = open_tab("/")
   for key in ["b", "n", "n", "n", "b"] { tab.press(key) }
 
-  expect tab.texts(css(".clock")) == ["Year 2 of 30"]
+  expect year_shown(tab) == 2
   tab.press("p")
   wait(2s)
   tab.press("p")
   wait(1m)
-  expect tab.texts(css(".clock")) == ["Year 4 of 30"]
+  expect year_shown(tab) == 4
   tab.press("i")
   expect tab.attribute("As last inspected", "aria-pressed") == "true"
 }
@@ -20,5 +21,5 @@ test "typing in the search box runs no shortcut" {
   tab = open_tab("/")
   tab.click("Who's next")
   tab.press_in("Search", "n")
-  expect tab.texts(css(".clock")) == ["Year 0 of 30"]
+  expect year_shown(tab) == 0
 }

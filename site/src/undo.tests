@@ -1,6 +1,7 @@
 // The notice and the Undo that come with losing played years, to a change or to starting over.
 import test_tabs { BrowserTab, css, open_tab, wait }
-import ./visits { cell_at, open_desktop, open_phone, played_run, slide, year_shown }
+import ./readings { town_figure, year_shown }
+import ./visits { cell_at, open_desktop, open_phone, played_run, slide }
 
 with test_tabs
 
@@ -26,7 +27,8 @@ test "on a phone, replaced years get a notice, whose Undo brings them back with 
   expect tab.is_disabled("Next year") and tab.address() == played_run
   tab.tap("Keep the year as it was played")
   tab.type("Year", "30")
-  expect tab.texts(css(".town dl > div:first-child dd")) == ["67", "31"]
+  expect town_figure(tab, "upkeep", "Average score") == "67"
+  expect town_figure(tab, "worst_first", "Average score") == "31"
 }
 
 test "a drag through many years has one notice, and one Undo" {

@@ -19,10 +19,6 @@ pub fn open_desktop(address: Str) -> BrowserTab {
   tab
 }
 
-pub fn year_shown(tab: BrowserTab) -> Int {
-  tab.texts(css(".clock strong"))[0].to_int() else panic("the clock has a number")
-}
-
 // How far along the timeline a year's cell is. A `share` of 0.5 is its middle.
 pub fn cell_at(tab: BrowserTab, year: Int, share: F64 = 0.5) -> F64 {
   cell = tab.bounding_box(css(".timeline li:nth-child({year + 1})"))

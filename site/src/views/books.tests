@@ -1,8 +1,15 @@
-import test_tabs { css, open_tab }
+import test_tabs { BrowserTab, css, open_tab }
 import ../readings { only_text, rows_under }
 import ../reference { usual_run }
 
 with test_tabs
+
+// A column's numbers, from the first year on. The books list the latest year first.
+fn amounts_under(tab: BrowserTab, head: Str) -> List<Int> {
+  rows_under(tab, ".papers", [head])
+    .reversed()
+    .map(cell => cell.replace("$", "").replace(",", "").to_int() else panic("{cell} isn't a sum"))
+}
 
 test "the books add up to the dollar, through a cut" {
   tab = open_tab("/")
@@ -11,23 +18,24 @@ test "the books add up to the dollar, through a cut" {
   tab.type("Year", "2")
   tab.type("Yearly budget", "125000")
   tab.type("Year", "5")
-  cells = tab.texts(css(".papers tbody td"))
-    .map(cell => cell.replace("$", "").replace(",", "").to_int() else panic("{cell} isn't a sum"))
-  var savings = (0, 0), spent = (0, 0)
-  for year in 1..=5 {
-    row = cells[(5 - year) * 6..][..6]
-    expect row[..2] == [year, if year <= 2 { 400_000 } else { 125_000 }]
-    savings = (savings.0 + row[1] - row[2], savings.1 + row[1] - row[4])
-    spent = (spent.0 + row[2], spent.1 + row[4])
-    expect savings == (row[3], row[5]) and savings.0 >= 0 and savings.1 >= 0
+  budgets = amounts_under(tab, "Each town's budget")
+  expect amounts_under(tab, "In year") == [1, 2, 3, 4, 5]
+  expect budgets == [400_000, 400_000, 125_000, 125_000, 125_000]
+
+  var totals = "Each town has been given $1,175,000."
+  for town in ["Sealbury", "Worstead"] {
+    spent = amounts_under(tab, "{town} spent")
+    var savings = 0
+    for at, shown in amounts_under(tab, "{town}'s savings") {
+      savings += budgets[at] - spent[at]
+      expect shown == savings and savings >= 0
+    }
+
+    totals += " {town} has spent ${spent.sum().with_commas()} and saved ${savings.with_commas()}."
   }
 
-  expect cells[4 * 6 + 2] == usual_run(1).years[0].upkeep.plan.spent
-  expect tab.texts(css(".totals")) == [
-    "Each town has been given $1,175,000. "
-      + "Sealbury has spent ${spent.0.with_commas()} and saved ${savings.0.with_commas()}. "
-      + "Worstead has spent ${spent.1.with_commas()} and saved ${savings.1.with_commas()}.",
-  ]
+  expect amounts_under(tab, "Sealbury spent").first() == usual_run(1).years[0].upkeep.plan.spent
+  expect tab.texts(css(".totals")) == [totals]
 }
 
 test "a link that's cut short opens as another run, whose books still add up" {

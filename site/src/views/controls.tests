@@ -1,4 +1,5 @@
 import test_tabs { css, open_tab, wait }
+import ../readings { year_shown }
 
 with test_tabs
 
@@ -8,7 +9,7 @@ test "the years run until they're paused" {
   wait(3s)
   tab.click("Pause")
   wait(1m)
-  expect tab.texts(css(".clock")) == ["Year 3 of 30"]
+  expect year_shown(tab) == 3
 }
 
 test "a fast run stops by itself at year 30, and can be replayed" {
@@ -16,9 +17,9 @@ test "a fast run stops by itself at year 30, and can be replayed" {
   tab.click("Fast")
   tab.click("Run")
   wait(12s)
-  expect tab.texts(css(".clock")) == ["Year 30 of 30"] and tab.is_disabled("Next year")
+  expect year_shown(tab) == 30 and tab.is_disabled("Next year")
   tab.click("Replay")
-  expect tab.texts(css(".clock")) == ["Year 1 of 30"]
+  expect year_shown(tab) == 1
 }
 
 test "stepping or dragging the timeline pauses the run" {
@@ -26,11 +27,11 @@ test "stepping or dragging the timeline pauses the run" {
   tab.click("Run")
   tab.click("Next year")
   wait(1m)
-  expect tab.texts(css(".clock")) == ["Year 2 of 30"]
+  expect year_shown(tab) == 2
   tab.click("Run")
   tab.type("Year", "20")
   wait(1m)
-  expect tab.texts(css(".clock")) == ["Year 20 of 30"]
+  expect year_shown(tab) == 20
 }
 
 test "the timeline shows the winters that have been played, and no others" {

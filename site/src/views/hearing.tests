@@ -1,6 +1,7 @@
 import test_tabs { css, open_tab, wait }
+import ../readings { rows_under, year_shown }
 import ../reference { usual_run }
-import ../visits { open_desktop, played_run, year_shown }
+import ../visits { open_desktop, played_run }
 
 with test_tabs
 
@@ -105,7 +106,7 @@ test "a held year that's kept as it was played lets the years go on" {
   tab.click("Keep the year as it was played")
   tab.click("Run")
   wait(2s)
-  expect tab.texts(css(".clock")) == ["Year 3 of 30"]
+  expect year_shown(tab) == 3
   expect tab.address() == "/?run=7-400000-250000-75000"
 }
 
@@ -133,11 +134,15 @@ test "after a cut and a grant, the books show just what the hearing said would b
   tab.click("Next year")
   tab.type("Yearly budget", "325000")
   tab.click("Grant 300 Orchard St")
-  promised = tab.texts(css(".proposal .sums")).map(sums => Text(sums.words().list()[1]))
+  promised = tab.texts(css(".proposal .sums")).map(sums => {
+    ["Spends", amount, ..] = sums.words().list() else panic("it starts with what's spent")
+    Text(amount)
+  })
+
   tab.click("Adopt the plan for year 2")
   tab.click("The books")
-  row = tab.texts(css(".papers tbody td"))[..6]
-  expect [row[0], row[1], row[2], row[4]] == ["2", "$325,000", promised[0], promised[1]]
+  heads: List<Text> = ["In year", "Each town's budget", "Sealbury spent", "Worstead spent"]
+  expect rows_under(tab, ".papers", heads).first() == "2 | $325,000 | {promised.join(" | ")}"
   expect tab.count(css(".town-upkeep [data-work='2']")) == 1
   expect tab.count(css(".town-worst_first [data-work='2']")) == 0
 }

@@ -1,5 +1,5 @@
 import test_tabs { BrowserTab, css, open_tab, wait }
-import ../readings { rows_under, planned_work }
+import ../readings { only_text, planned_work, rows_under }
 import ../reference { usual_run }
 
 with test_tabs
@@ -26,7 +26,7 @@ test "a granted request heads the list, with its figures" {
   tab.click("Grant 300 Orchard St")
 
   // It was found with 135 points of life. 865 more, at 38 a year, is 8,308 days, for $105 a foot.
-  expect tab.texts(css(".papers tbody td"))[..9] == [
+  expect tab.texts(css(".papers tbody tr:first-child td")) == [
     "1",
     "300 Orchard St",
     "20 (failed), 2 years ago",
@@ -42,16 +42,18 @@ test "a granted request heads the list, with its figures" {
 }
 
 // The street, its wait, the figure that it's ranked by and its status, for the first rows.
-fn first_rows(tab: BrowserTab, count: Int) -> List<Text> {
-  cells = tab.texts(css(".papers tbody td"))
-  List.filled_by(count, row => [1, 3, 7, 8].map(at => cells[row * 9 + at]).join(" | "))
+fn first_rows(tab: BrowserTab, count: Int, figure: Str = "Days per dollar") -> List<Text> {
+  rows_under(tab, ".line-up", ["Street", "Wait", figure, "Status"])[..count]
 }
+
+const by_traffic = "Days per dollar × traffic"
 
 test "with traffic counted, the list shows how each figure is worked out" {
   tab = open_tab("/")
   tab.click("Who's next")
   tab.click("Count traffic")
-  expect first_rows(tab, 1) == ["100 Depot Ave | 0 years | 342 × 6 = 2,052 | Funded"]
+  expect first_rows(tab, 1, figure: by_traffic)
+    == ["100 Depot Ave | 0 years | 342 × 6 = 2,052 | Funded"]
   expect tab.has_text(css(".papers p.muted"), "by 3 on a through street and 6 on a main road.")
 }
 
@@ -59,7 +61,7 @@ test "under a promise, the overdue streets head the list, and the seals wait beh
   tab = open_tab("/")
   tab.type("Year", "10")
   tab.click("Who's next")
-  expect first_rows(tab, 5)[4] == "600 Mill Rd | 10 years | 80 | Funded"
+  expect first_rows(tab, 5).last() == "600 Mill Rd | 10 years | 80 | Funded"
   tab.click("10 years")
   expect first_rows(tab, 5) == [
     "600 Mill Rd | 10 years, overdue | 80 | Funded",
@@ -70,7 +72,7 @@ test "under a promise, the overdue streets head the list, and the seals wait beh
   ]
   expect tab.has_text(css(".papers p.muted"), "promised a longest wait of 10 years,")
   tab.click("Count traffic")
-  expect first_rows(tab, 4) == [
+  expect first_rows(tab, 4, figure: by_traffic) == [
     "300 Depot Ave | 10 years, overdue | 72 × 6 = 432 | Funded",
     "600 Main St | 10 years, overdue | 72 × 6 = 432 | Waits",
     "600 Mill Rd | 10 years, overdue | 80 × 3 = 240 | Waits",
@@ -80,8 +82,7 @@ test "under a promise, the overdue streets head the list, and the seals wait beh
 
 // The place, street and status of some of the list's rows.
 fn places(tab: BrowserTab, from: Int, to: Int) -> List<Text> {
-  rows = tab.texts(css(".papers tbody td")).chunks(9).map(row => "{row[0]} {row[1]}: {row[8]}")
-  rows[from - 1..to]
+  rows_under(tab, ".line-up", ["Place", "Street", "Status"])[from - 1..to]
 }
 
 test "the seals that are paid from what's left are funded, and keep their places" {
@@ -92,27 +93,29 @@ test "the seals that are paid from what's left are funded, and keep their places
   tab.click("Seal with what's left")
   expect tab.texts(css(".papers tbody .link")) == order
   expect places(tab, 14, 20) == [
-    "14 600 Main St: Waits",
-    "15 200 Orchard St: Funded",
-    "16 100 Maple St: Funded",
-    "17 200 Birch Ave: Funded",
-    "18 300 Birch Ave: Funded",
-    "19 400 Birch Ave: Funded",
-    "20 300 Church Ave: Waits",
+    "14 | 600 Main St | Waits",
+    "15 | 200 Orchard St | Funded",
+    "16 | 100 Maple St | Funded",
+    "17 | 200 Birch Ave | Funded",
+    "18 | 300 Birch Ave | Funded",
+    "19 | 400 Birch Ave | Funded",
+    "20 | 300 Church Ave | Waits",
   ]
   tab.type("Yearly budget", "25000")
   expect places(tab, 1, 3)
-    == ["1 100 Depot Ave: Funded", "2 500 Depot Ave: Waits", "3 100 Main St: Funded"]
+    == ["1 | 100 Depot Ave | Funded", "2 | 500 Depot Ave | Waits", "3 | 100 Main St | Funded"]
 }
+
+fn introduction(tab: BrowserTab) -> Text { only_text(tab, ".papers p.muted") }
 
 test "neither list says that each town stops at a dear job, once Sealbury doesn't" {
   stops = "works down its list until the next job costs more than it has left, and saves the rest."
   tab = open_tab("/")
   tab.click("Who's next")
   tab.click(each("Sealbury's list", "Worstead's list"))
-  expect tab.texts(css(".papers p.muted"))[0].starts_with("Each town {stops} Worstead ranks")
+  expect introduction(tab).starts_with("Each town {stops} Worstead ranks")
   tab.click("Seal with what's left")
-  expect tab.texts(css(".papers p.muted"))[0]
+  expect introduction(tab)
     .starts_with("Worstead {stops} When a job is too dear, Sealbury goes on down its list,")
 }
 
@@ -154,10 +157,10 @@ test "whatever a cell of the list shows, searching for it finds that street" {
   }
 
   tab.click("Who's next")
-  row = tab.texts(css(".papers tbody tr:first-child td"))
-  tab.type("Search", row[each(0..9)])
+  street = tab.texts(css(".papers tbody .link"))[0]
+  tab.type("Search", each(tab.texts(css(".papers tbody tr:first-child td"))))
   wait(1s)
-  expect tab.texts(css(".papers tbody .link")).first() == row[1]
+  expect tab.texts(css(".papers tbody .link")).first() == street
 }
 
 test "Worstead's list says that Sealbury counts traffic and has promised, just when it has" {
@@ -183,13 +186,13 @@ test "both lists say the same of Sealbury, and name just the choices of the hear
   for year, mix in mixes {
     tab.type("Year", "{year}")
     tab.click("Worstead's list")
-    said = tab.texts(css(".papers p.muted"))[0]
+    said = introduction(tab)
     expect said.contains("counts traffic") == mix.contains("t")
     expect said.contains("pays for each seal") == mix.contains("s")
     expect said.contains("overdue") == mix.contains("w")
     if mix.cut('w').1 is some(years) { expect said.contains("longest wait of {years} years") }
     tab.click("Sealbury's list")
-    expect tab.texts(css(".papers p.muted"))[0] == said
+    expect introduction(tab) == said
   }
 }
 

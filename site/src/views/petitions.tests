@@ -8,10 +8,10 @@ const orchard = "Rebuild for $302,400."
 
 test "granting a request pushes out the work that it said it would" {
   tab = open_tab("/")
-  expect tab.texts(css(".prospect"))[0] == "{orchard} It would push out 11 seals, 4 overlays."
+  expect prospect(tab, "300 Orchard St") == "{orchard} It would push out 11 seals, 4 overlays."
   expect tab.texts(css(".proposal .work")) == ["19 seals, 4 overlays", "1 rebuild"]
   tab.click("Grant 300 Orchard St")
-  expect tab.texts(css(".prospect"))[0] == "{orchard} Granted. It pushes out 11 seals, 4 overlays."
+  expect prospect(tab, "300 Orchard St") == "{orchard} Granted. It pushes out 11 seals, 4 overlays."
   expect tab.texts(css(".proposal .work")) == ["8 seals, 1 rebuild", "1 rebuild"]
   tab.click("Withdraw 300 Orchard St")
   expect tab.texts(css(".proposal .work")) == ["19 seals, 4 overlays", "1 rebuild"]
@@ -37,9 +37,10 @@ test "a resident who is turned down comes back" {
 
 test "a second request can't be granted with money that the first has taken" {
   tab = open_tab("/")
+  expect tab.texts(css(".who .link")) == ["300 Orchard St", "300 School St"]
   expect tab.is_visible("Grant 300 School St")
   tab.click("Grant 300 Orchard St")
-  expect tab.texts(css(".prospect"))[1] == "Repave for $139,860. The town is $42,260 short."
+  expect prospect(tab, "300 School St") == "Repave for $139,860. The town is $42,260 short."
   expect not tab.is_visible("Grant 300 School St")
 }
 
@@ -47,11 +48,11 @@ test "a cut after a grant leaves it unpaid, until the money is put back" {
   tab = open_tab("/")
   tab.click("Grant 300 Orchard St")
   tab.type("Yearly budget", "300000")
-  expect tab.texts(css(".prospect"))[0]
+  expect prospect(tab, "300 Orchard St")
     == "{orchard} The town is $2,400 short, so the grant won't be paid."
-  expect not tab.texts(css(".proposal .work"))[0].contains("rebuild")
+  expect not planned_work(tab).contains("rebuild")
   tab.type("Yearly budget", "325000")
-  expect tab.texts(css(".proposal .work"))[0].contains("1 rebuild")
+  expect planned_work(tab).contains("1 rebuild")
 }
 
 test "a grant's shortfall leaves out the later grants, which it would go ahead of" {
@@ -60,9 +61,9 @@ test "a grant's shortfall leaves out the later grants, which it would go ahead o
   tab.click("Grant 300 Orchard St")
   tab.click("Grant 300 School St")
   tab.type("Yearly budget", "325000")
-  expect tab.texts(css(".prospect"))[0].starts_with("{orchard} Granted.")
+  expect prospect(tab, "300 Orchard St").starts_with("{orchard} Granted.")
   tab.type("Yearly budget", "300000")
-  expect tab.texts(css(".prospect"))[0]
+  expect prospect(tab, "300 Orchard St")
     == "{orchard} The town is $2,400 short, so the grant won't be paid."
 }
 
@@ -78,7 +79,7 @@ test "with money to spare, the requests are already planned, and then they stop"
   tab = open_tab("/")
   tab.type("Yearly budget", "1200000")
   tab.click("Next year")
-  expect tab.texts(css(".prospect"))[0] == "{orchard} It's already in the plan."
+  expect prospect(tab, "300 Orchard St") == "{orchard} It's already in the plan."
   tab.type("Year", "5")
   expect tab.is_visible("Nobody has come to complain this year.")
 }
@@ -86,7 +87,7 @@ test "with money to spare, the requests are already planned, and then they stop"
 test "a request can't be granted while no treatment suits the last inspection" {
   tab = open_tab("/")
   tab.type("Year", "18")
-  expect tab.texts(css(".prospect"))[1]
+  expect prospect(tab, "400 Birch Ave")
     == "Inspected at 60 (fair), 3 years ago. It can't take a fourth coat, and wasn't yet bad enough to repave."
   expect tab.is_visible("Grant 500 Depot Ave") and not tab.is_visible("Grant 400 Birch Ave")
 }

@@ -1,4 +1,5 @@
 import test_tabs { BrowserTab, css, open_tab, wait }
+import ../readings { prospect, town_figure, year_shown }
 
 with test_tabs
 
@@ -14,8 +15,7 @@ fn plan_of(tab: BrowserTab, policy: Str) -> Text {
 // A town's score and its rough driving, after the last year.
 fn ending(tab: BrowserTab, policy: Str = "upkeep") -> Text {
   tab.type("Year", "30")
-  figures = tab.texts(css(".town.town-{policy} dd"))
-  "{figures[0]}, {figures[2]}"
+  "{town_figure(tab, policy, "Average score")}, {town_figure(tab, policy, "Rough driving")}"
 }
 
 test "counting traffic changes Sealbury's plan at once, and not Worstead's" {
@@ -57,7 +57,7 @@ test "under a promise a grant still comes first, and a cut leaves the town savin
   tab = open_tab("/")
   tab.type("Year", "10")
   tab.click("10 years")
-  expect tab.texts(css(".prospect"))[0] == "Rebuild for $302,610. It would push out 1 rebuild."
+  expect prospect(tab, "100 Ridge Rd") == "Rebuild for $302,610. It would push out 1 rebuild."
   tab.click("Grant 100 Ridge Rd")
   expect plan_of(tab, "upkeep").starts_with("1 rebuild | Spends $302,610 of $497,451")
   expect tab.texts(css(".overdue")) == ["4 streets are overdue, and the plan pays for 1."]
@@ -104,7 +104,7 @@ test "pressing the promise that's already made doesn't confirm a change that's h
 
 test "an old link opens with all three choices off" {
   tab = open_tab("/?run=7-400000-325000.2")
-  expect tab.texts(css(".clock")) == ["Year 2 of 30"] and chosen(tab) == (false, "No promise")
+  expect year_shown(tab) == 2 and chosen(tab) == (false, "No promise")
   expect not tab.is_checked(sealing)
   expect ending(tab) == "56, 53%" and ending(tab, policy: "worst_first") == "25, 91%"
 }
@@ -132,7 +132,7 @@ fn hearing_on(budget: Int) -> BrowserTab {
 
 // A town's score, rough driving and potholes, after the last year.
 fn full_ending(tab: BrowserTab, policy: Str = "upkeep") -> Text {
-  "{ending(tab, policy: policy)}, {tab.texts(css(".town.town-{policy} dd"))[3]}"
+  "{ending(tab, policy: policy)}, {town_figure(tab, policy, "Potholes opened")}"
 }
 
 test "sealing with what's left changes Sealbury's plan at once, and reaches the map and the books" {
@@ -145,7 +145,8 @@ test "sealing with what's left changes Sealbury's plan at once, and reaches the 
   expect tab.count(css(".town-upkeep .money .work-seal")) == 15
   tab.click("Adopt the plan for year 1")
   expect tab.is_checked(sealing) and tab.count(css(".town-upkeep [data-work]")) == 18
-  expect tab.texts(css(".spending.town-upkeep li"))[..2] == ["Seal $209k", "Overlay $188k"]
+  expect tab.texts(css(".spending.town-upkeep li"))
+    == ["Seal $209k", "Overlay $188k", "Repave $0", "Rebuild $0"]
   tab.click("The books")
   expect tab.texts(css(".papers tbody td"))
     == ["1", "$400,000", "$396,557", "$3,443", "$302,610", "$97,390"]
@@ -165,9 +166,9 @@ test "on a small budget, a seal is only added if it fits" {
 
 test "a request pushes out the seals that are paid from what's left too" {
   tab = hearing_on(400_000)
-  expect tab.texts(css(".prospect"))[1].ends_with("It would push out 5 seals, 1 overlay.")
+  expect prospect(tab, "300 School St").ends_with("It would push out 5 seals, 1 overlay.")
   tab.click(sealing)
-  expect tab.texts(css(".prospect"))[1].ends_with("It would push out 7 seals, 1 overlay.")
+  expect prospect(tab, "300 School St").ends_with("It would push out 7 seals, 1 overlay.")
   tab.click("Grant 300 School St")
   expect plan_of(tab, "upkeep").starts_with("8 seals, 2 overlays, 1 repave | Spends $398,259 of")
 }

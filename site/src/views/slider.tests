@@ -1,13 +1,14 @@
 // How the timeline and the budget answer a mouse and a finger.
 import test_tabs { BrowserTab, css, wait }
-import ../visits { cell_at, open_desktop, open_phone, played_run, slide, year_shown }
+import ../readings { only_text, year_shown }
+import ../visits { cell_at, open_desktop, open_phone, played_run, slide }
 
 with test_tabs
 
 const timeline = css(".timeline")
 const track = css(".funding")
 
-fn budget(tab: BrowserTab) -> Text { tab.texts(css(".funding strong"))[0] }
+fn budget(tab: BrowserTab) -> Text { only_text(tab, ".funding strong") }
 
 // The point that's this share of the way along the budget's track.
 fn on_track(tab: BrowserTab, share: F64) -> (F64, F64) {
@@ -103,7 +104,7 @@ test "no swipe up or down from any control changes a decision or the year" {
   panel = each(".controls", ".funding", ".priorities", ".petition:first-child", ".hearing footer")
   tab = phone_at_hearing()
   tab.tap("Count traffic")
-  before = tab.texts(css(".clock, .hearing"))
+  before = (year_shown(tab), only_text(tab, ".hearing"))
   frame = tab.bounding_box(css(panel))
   for box in tab.bounding_boxes(css("{panel} :is(button, input)")) {
     // A wide control gets every kind of swipe, each from another place.
@@ -114,7 +115,7 @@ test "no swipe up or down from any control changes a decision or the year" {
 
       x = box.x - frame.x + box.width * (0.2 + 0.14 * F64(at))
       slide(tab, css(panel), x, box.y - frame.y + box.height / 2.0, stops)
-      expect tab.texts(css(".clock, .hearing")) == before and tab.address() == played_run
+      expect (year_shown(tab), only_text(tab, ".hearing")) == before and tab.address() == played_run
     }
   }
 }

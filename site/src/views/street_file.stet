@@ -120,7 +120,9 @@ fn outlook(id: StreetId, policy: Policy, street: Street) -> Text {
   price = words.price(plan.queue[place])
   if plan.accepted.has(id) { return "{price} It's funded, by request." }
   if place < plan.reach { return "{price} It's funded." }
-  if plan.seals_paid_with_whats_left().has(plan.queue[place]) { return "{price} It's paid from what's left." }
+  if plan.seals_paid_with_whats_left().has(plan.queue[place]) {
+    return "{price} It's paid from what's left."
+  }
 
   waits = "{price} It waits, since it's number {place + 1} in line and the money"
   if not plan.choices.seals_with_whats_left { return "{waits} covers {plan.reach}." }

@@ -1,7 +1,11 @@
 import test_tabs { BrowserTab, css, open_tab, wait }
+import ../readings { entry }
 import ../reference { usual_run }
 
 with test_tabs
+
+// What the open file says of its street in Sealbury.
+fn in_sealbury(tab: BrowserTab, term: Str) -> Text { entry(tab, ".side.town-upkeep", term) }
 
 test "a street's file says why it waits" {
   tab = open_tab("/")
@@ -25,8 +29,7 @@ test "a street's file follows a grant through to the work" {
   tab = open_tab("/")
   tab.click("Grant 300 Orchard St")
   tab.click("300 Orchard St")
-  expect tab.texts(css(".side.town-upkeep dd"))[4]
-    == "Rebuild for $302,400. It's funded, by request."
+  expect in_sealbury(tab, "Coming year") == "Rebuild for $302,400. It's funded, by request."
   tab.click("Close")
   tab.click("Next year")
   tab.click(css(".town-worst_first [data-street='2']"))
@@ -42,24 +45,25 @@ test "a street's file follows a grant through to the work" {
   expect tab.attribute(css(".side.town-upkeep .true"), "points")?.ends_with(" 49.0,11.2") == true
   expect tab.attribute(css(".side.town-upkeep .believed"), "points")?.ends_with(" 49.0,8.0") == true
   expect tab.count(css(".side.town-upkeep circle")) == 1
-  expect tab.texts(css(".side.town-worst_first dd"))[1] == "None"
+  expect entry(tab, ".side.town-worst_first", "Work so far") == "None"
 }
 
 test "a street's file has its wait in each town, and follows the choices in Sealbury alone" {
   tab = open_tab("/")
   tab.type("Year", "10")
   tab.click("100 Ridge Rd")
-  expect tab.texts(css(".side.town-upkeep dd"))[2..4] == ["10 years", "Days per dollar: 80"]
+  expect in_sealbury(tab, "Wait") == "10 years"
+  expect in_sealbury(tab, "Ranked by") == "Days per dollar: 80"
   theirs = tab.texts(css(".side.town-worst_first dd"))
   tab.click("Close")
   tab.click("Count traffic")
   tab.click("10 years")
   tab.click("100 Ridge Rd")
-  expect tab.texts(css(".side.town-upkeep dd"))[2..] == [
-    "10 years, overdue",
-    "Its wait, and then days per dollar × traffic: 80 × 3 = 240",
-    "Rebuild for $302,610. It waits, since it's number 4 in line and the money covers 1.",
-  ]
+  expect in_sealbury(tab, "Wait") == "10 years, overdue"
+  expect in_sealbury(tab, "Ranked by")
+    == "Its wait, and then days per dollar × traffic: 80 × 3 = 240"
+  expect in_sealbury(tab, "Coming year")
+    == "Rebuild for $302,610. It waits, since it's number 4 in line and the money covers 1."
   expect tab.texts(css(".side.town-worst_first dd")) == theirs
 }
 
@@ -67,7 +71,7 @@ test "a street's file has its wait in each town, and follows the choices in Seal
 fn outlook_of(tab: BrowserTab, name: Str) -> Text {
   id = blocks.find_where(block => block.name == name) else panic("{name} is a street")
   tab.click(css(".town-upkeep [data-street='{id}']"))
-  text = tab.texts(css(".side.town-upkeep dd"))[4]
+  text = in_sealbury(tab, "Coming year")
   tab.click("Close")
   text
 }
@@ -104,7 +108,8 @@ test "after the last year, a street's file has its wait, and no rank" {
   tab = open_tab("/")
   tab.type("Year", "30")
   tab.click("300 Depot Ave")
-  expect tab.texts(css(".side.town-upkeep dd"))[1..] == ["None", "30 years"]
+  expect tab.texts(css(".side.town-upkeep dt")) == ["Last inspection", "Work so far", "Wait"]
+  expect in_sealbury(tab, "Work so far") == "None" and in_sealbury(tab, "Wait") == "30 years"
 }
 
 test "opening a street pauses the run, and Escape closes it" {

@@ -1,5 +1,6 @@
 import test_tabs { BrowserTab, becomes_true, css, open_tab, wait }
 import ../map/atlas { blocks }
+import ../readings { year_shown }
 import ../reference { usual_run }
 
 with test_tabs
@@ -103,7 +104,7 @@ test "a street's tooltip goes when the map changes, and has the new score when i
   street = css(".town-worst_first [data-tip^='300 Main St']")
   tab.click("Run")
   for (year, score) in [(1, "91 (excellent)"), (12, "40 (poor)"), (16, "2 (failed)")] {
-    expect becomes_true(30s, () => tab.texts(css(".clock strong")) == ["{year}"])
+    expect becomes_true(30s, () => year_shown(tab) == year)
     expect tab.count(tooltip) == 0
     tab.hover(css(".town-worst_first [data-tip^='400 Main St']"))
     tab.hover(street)

@@ -1,12 +1,20 @@
 import test_tabs { BrowserTab, css, open_tab }
 import ../map/atlas
-import ../readings { bars, only_text }
+import ../readings { bars, bars_titled, only_text, rows_under }
 import ../rules/plays { play_steadily }
 
 with test_tabs
 
 fn rows(tab: BrowserTab, table: Str) -> List<Text> {
   tab.texts(css(".verdict .{table} td")).chunks(3).map(cells => cells.join(" "))
+}
+
+// The report's closing remarks, when Sealbury has ended ahead.
+data Remarks { catching_up: Text, grants: Text }
+
+fn remarks(tab: BrowserTab) -> Remarks {
+  [catching_up, grants, ..] = tab.texts(css(".verdict li")) else panic("Sealbury is ahead")
+  Remarks { catching_up, grants }
 }
 
 test "the final report compares the towns" {
@@ -32,23 +40,25 @@ test "the final report says what would have happened without the grants" {
   tab = open_tab("/")
   tab.click("Grant 300 Orchard St")
   tab.type("Year", "30")
-  expect tab.texts(css(".verdict li"))[1].starts_with(
+  expect remarks(tab).grants.starts_with(
     "You granted 1 request. With none, Sealbury would have scored 67 and had 5,487 potholes"
   )
 }
 
+const all_off = "All choices off, no grants"
 const most_years = "Most years that a street was poor or failed"
 
 test "the report shows what counting traffic bought, and what it cost" {
   tab = open_tab("/")
   tab.click("Count traffic")
   tab.type("Year", "30")
-  expect tab.texts(css(".verdict b"))[6..] == ["13%", "86%"]
+  expect bars(tab, "Rough driving") == ("13%", "86%")
   expect rows(tab, "kinds") == ["Side streets 45 59", "Through streets 77 25", "Main roads 73 0"]
-  expect tab.texts(css(".kinds th"))[1..] == ["Sealbury", "Worstead"]
+  expect tab.texts(css(".kinds th")) == ["Average score by kind", "Sealbury", "Worstead"]
   expect rows(tab, "choices")
     == ["Average score 63 67", "Rough driving 13% 33%", "{most_years} 30 30"]
-  expect tab.texts(css(".choices th"))[1..] == ["As you ran it", "All choices off, no grants"]
+  expect tab.texts(css(".choices th"))
+    == ["Sealbury, on the same budgets", "As you ran it", all_off]
 }
 
 test "the report shows what a promise bought, and what it cost" {
@@ -68,7 +78,7 @@ test "the report shows what a promise bought, and what it cost" {
 test "the comparison without grants keeps her choices, and the other drops both" {
   tab = open_tab("/?run=7-400000t.2" + "-400000t".repeat(29))
   expect tab.has_text(css(".verdict ul"), "With none, Sealbury would have scored 63 and")
-  expect tab.texts(css(".choices td:last-child")) == ["67", "33%", "30"]
+  expect rows_under(tab, ".choices", [all_off]) == ["67", "33%", "30"]
 }
 
 test "sealing with what's left is compared, even when it never adds a seal" {
@@ -80,7 +90,8 @@ test "sealing with what's left is compared, even when it never adds a seal" {
 }
 
 test "the comparison without grants keeps sealing with what's left, and the other drops it" {
-  plain = open_tab("/?run=7" + "-200000".repeat(30)).texts(css(".verdict b"))
+  plain = open_tab("/?run=7" + "-200000".repeat(30))
+  ((score, _), (rough, _)) = (bars(plain, "Average score"), bars(plain, "Rough driving"))
   tab = open_tab("/")
   tab.type("Yearly budget", "200000")
   for control in ["Count traffic", "Seal with what's left", "Grant 300 School St"] {
@@ -89,7 +100,7 @@ test "the comparison without grants keeps sealing with what's left, and the othe
 
   tab.type("Year", "30")
   expect tab.has_text(css(".verdict ul"), "Sealbury would have scored 25 and had 16,129 potholes")
-  expect tab.texts(css(".choices td:last-child"))[..2] == [plain[0], plain[6]]
+  expect rows_under(tab, ".choices", [all_off]).starts_with([score, rough])
 }
 
 test "a choice that was on for one year is compared too" {
@@ -112,15 +123,15 @@ test "the budget that the report names does get Worstead to that score, and one 
     tab.type("Year", "0")
     tab.type("Yearly budget", budget)
     tab.type("Year", "30")
-    score = tab.texts(css(".verdict b"))[1].to_int() else panic("a score is a number")
-    expect (score >= 67) == is_enough
+    (_, theirs) = bars(tab, "Average score")
+    expect (number(theirs) >= 67) == is_enough
   }
 }
 
 test "the report doesn't say that no budget would have matched, when one on the slider does" {
   tab = open_tab("/?run=10" + "-525000".repeat(30))
-  expect tab.texts(css(".verdict b"))[0] == "79"
-  expect tab.texts(css(".verdict li"))[0].starts_with("To match that score")
+  expect bars(tab, "Average score") is ("79", _)
+  expect remarks(tab).catching_up.starts_with("To match that score")
 }
 
 fn worstead_ends_on(seed: Int, budget: Int) -> Int {
@@ -133,23 +144,24 @@ test "the report names the first budget on the slider that matches, whatever the
   set_time_limit(120s)
   (seed, budget) = (each(7..=10), each(100_000, 400_000, 525_000))
   tab = open_tab("/?run={seed}")
-  slider = ["max", "step"].map(name => number(tab.attribute("Yearly budget", name)))
+  most = number(tab.attribute("Yearly budget", "max"))
+  step = number(tab.attribute("Yearly budget", "step"))
   tab.type("Yearly budget", "{budget}")
   tab.type("Year", "30")
-  score = number(tab.texts(css(".verdict b")).first())
-  on_offer = List.filled_by(slider[0] / slider[1] + 1, notch => notch * slider[1])
-  expected = match on_offer.first_where(it => worstead_ends_on(seed, it) >= score) {
+  (ours, _) = bars(tab, "Average score")
+  on_offer = List.filled_by(most / step + 1, notch => notch * step)
+  expected = match on_offer.first_where(it => worstead_ends_on(seed, it) >= number(ours)) {
     some(least) => "would have needed about ${least.with_commas()} a year"
     none => "couldn't have matched"
   }
 
-  expect tab.texts(css(".verdict li"))[0].contains(expected)
+  expect remarks(tab).catching_up.contains(expected)
 }
 
 test "the report's bars are in proportion to their figures" {
   tab = open_tab("/")
   tab.type("Year", "30")
-  potholes = ".verdict section:nth-of-type(2)"
+  potholes = bars_titled(tab, "Potholes")
   expect tab.attribute(css("{potholes} .town-upkeep span span"), "style") == "width: 29%;"
   expect tab.attribute(css("{potholes} .town-worst_first span span"), "style") == "width: 100%;"
 }
