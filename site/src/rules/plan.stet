@@ -6,7 +6,8 @@ import ./layout { StreetId }
 import ./street { Street }
 import ./treatment { listed_price, treatment_for }
 
-part plan/grants, plan/order, plan/paying, plan/sealing, plan/theorems, proofs/plan
+part plan/grants, plan/order, plan/paying, plan/sealing
+part plan/status, plan/theorems, proofs/plan
 
 pub type Dollars = Int where it >= 0
 pub type Policy = upkeep | worst_first
@@ -106,9 +107,6 @@ pub fn Plan.funded(self) -> [Job] {
 
   @paid
 }
-
-// The funded seals that come after a job that was too dear.
-pub fn Plan.seals_paid_with_whats_left(self) -> [Job] { @paid[@reach..] }
 
 pub fn Plan.left_over(self) -> Dollars {
   claim result + total_cost(@funded()) == @available

@@ -149,12 +149,31 @@ test "what's left pays for no other work, however cheap, and the rest is saved" 
   expect funded_streets(plan) == [1, 2, 3] and plan.left_over() == 27_999
 }
 
+fn statuses(plan: Plan) -> List<Status> {
+  List.filled_by(plan.queue.size, place => plan.status_at(place))
+}
+
 test "only the seals behind a job that's too dear are paid from what's left" {
   plan = sealing(52_000)
   expect funded_streets(plan) == [0, 1, 3]
-    and plan.seals_paid_with_whats_left().map(job => job.street) == [3]
-  expect sealing(57_300).seals_paid_with_whats_left().is_empty()
-    and sealing(57_300).funded().size == 5
+  expect statuses(plan) == [
+    :paid_in_turn,
+    :paid_in_turn,
+    :waits(2, :too_little_left),
+    :sealed_with_whats_left,
+    :waits(2, :not_a_seal),
+  ]
+  expect statuses(sealing(57_300)) == List<Status>.filled(5, :paid_in_turn)
+  expect sealing(57_300).funded().size == 5
+}
+
+test "only an accepted grant stands as granted, and a job that waits has the reason" {
+  plan = Plan(streets, :upkeep, 46_000, [0, 1])
+  expect [0, 1, 2].map(id => plan.place_of(id)) == [some(3), some(0), none]
+  expect statuses(plan)
+    == [:granted, :paid_in_turn, :waits(2, :always_saved), :waits(2, :always_saved)]
+  expect statuses(sealing(41_999, promise: :five))
+    == List<Status>.filled(5, :waits(0, :saved_for_overdue))
 }
 
 test "a grant is paid before what's left is counted, and only once" {

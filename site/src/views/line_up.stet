@@ -5,7 +5,7 @@ import ../map/atlas { blocks }
 import ../rules/choices { Choices }
 import ../rules/layout { StreetId }
 import ../rules/pavement { Score }
-import ../rules/plan { Plan, Policy }
+import ../rules/plan { Plan, Policy, Status }
 import ../rules/town { Town }
 import ../state
 import ../words
@@ -30,6 +30,7 @@ data Row {
   value: Int? = none,
   value_text: Text = "",
   status: Text = "Nothing suits",
+  is_funded: Bool = false,
 }
 
 Row is fields.Fields
@@ -78,9 +79,7 @@ pub view LineUp() {
         "cost" => "{row.cost_text}"
         "years" => "{row.years_text}"
         "value" => "{row.value_text}"
-        "status" => <span class="badge" class.success={row.status is "Funded" | "Granted"}>
-          {row.status}
-        </span>
+        "status" => <span class="badge" class.success={row.is_funded}>{row.status}</span>
         else => "{@table.cell_text(row, field)}"
       }
     }
@@ -132,6 +131,7 @@ fn street_row(town: Town, id: StreetId, choices: Choices) -> Row {
 
 fn row_in_line(town: Town, plan: Plan, at: Int) -> Row {
   job = plan.queue[at]
+  status = plan.status_at(at)
   Row {
     ..street_row(town, job.street, plan.choices),
     place: at + 1,
@@ -142,12 +142,15 @@ fn row_in_line(town: Town, plan: Plan, at: Int) -> Row {
     years_text: job.years_bought().to_fixed(1),
     value: plan.choices.value_of(job),
     value_text: words.value(job, plan.choices),
-    status: status(plan.accepted.has(job.street), plan.funded_job(job.street) is not none),
+    status: label_of(status),
+    is_funded: status is not :waits(_, _),
   }
 }
 
-table status(is_granted: Bool, is_funded: Bool) -> Str {
-  true  | true  => "Granted"
-  false | true  => "Funded"
-  _     | false => "Waits"
+fn label_of(status: Status) -> Str {
+  match status {
+    :granted => "Granted"
+    :paid_in_turn | :sealed_with_whats_left => "Funded"
+    :waits(_, _) => "Waits"
+  }
 }

@@ -17,6 +17,7 @@ test "each town's list is in its own order, and shows where the money stops" {
       == plan.queue[..25].map(job => blocks[job.street].name)
     expect tab.texts(css(".papers tbody .badge"))
       == List<Text>.filled(plan.reach, "Funded") + List<Text>.filled(25 - plan.reach, "Waits")
+    expect tab.count(css(".papers tbody .badge.success")) == plan.reach
   }
 }
 

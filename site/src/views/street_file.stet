@@ -5,7 +5,7 @@ import ../map/atlas { blocks }
 import ../rules/choices { Choices }
 import ../rules/job { Job, job_for }
 import ../rules/layout { StreetId }
-import ../rules/plan { Plan, Policy }
+import ../rules/plan { Policy, Reason }
 import ../rules/street { Street }
 import ../state
 import ../words
@@ -115,22 +115,24 @@ fn describe_rank(job: Job, policy: Policy, choices: Choices) -> Text {
 
 fn outlook(id: StreetId, policy: Policy, street: Street) -> Text {
   plan = state.session.proposal(policy)
-  place = plan.queue.find_where(job => job.street == id)
+  place = plan.place_of(id)
     else return "Nothing suits its last inspection. {words.why_no_work(street.inspection)}"
   price = words.price(plan.queue[place])
-  if plan.accepted.has(id) { return "{price} It's funded, by request." }
-  if place < plan.reach { return "{price} It's funded." }
-  if plan.seals_paid_with_whats_left().has(plan.queue[place]) {
-    return "{price} It's paid from what's left."
+  match plan.status_at(place) {
+    :granted => "{price} It's funded, by request."
+    :paid_in_turn => "{price} It's funded."
+    :sealed_with_whats_left => "{price} It's paid from what's left."
+    :waits(reach, reason) =>
+      "{price} It waits, since it's number {place + 1} in line and {describe_money(reach, reason)}"
   }
-
-  waits = "{price} It waits, since it's number {place + 1} in line and the money"
-  if not plan.choices.seals_with_whats_left { return "{waits} covers {plan.reach}." }
-  "{waits} runs short at number {plan.reach + 1}. {why_passed_over(plan.queue[place], plan)}"
 }
 
-fn why_passed_over(job: Job, plan: Plan) -> Str {
-  if plan.is_saving_for_overdue() { return words.saving_for_overdue }
-  if job.treatment == :seal { return "Too little is left by its turn." }
-  "What's left only pays for seals."
+fn describe_money(reach: Int, reason: Reason) -> Text {
+  runs_short = "the money runs short at number {reach + 1}."
+  match reason {
+    :always_saved => "the money covers {reach}."
+    :saved_for_overdue => "{runs_short} {words.saving_for_overdue}"
+    :too_little_left => "{runs_short} Too little is left by its turn."
+    :not_a_seal => "{runs_short} What's left only pays for seals."
+  }
 }
