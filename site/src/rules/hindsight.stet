@@ -8,22 +8,24 @@ import ./town { Given, TownYear }
 // Grants that the money didn't cover aren't counted.
 pub fn count_grants(run: Run) -> Int { run.years.sum(year => year.upkeep.plan.accepted.size) }
 
-// The same years, with the same budgets and choices, if every request had been turned down.
-pub fn without_grants(run: Run) -> Run {
-  var other = Run(run.seed, run.start)
-  for year in run.years { other.advance(Decision { ..year.decision, granted: [] }) }
-
-  other
-}
-
 pub fn has_any_choice(run: Run) -> Bool {
   run.years.any(year => year.decision.choices != Choices {})
 }
 
-// The same years, with the same budgets, but with every choice off and no grants.
+// The same budgets and choices, if every request had been turned down.
+pub fn without_grants(run: Run) -> Run {
+  replay(run, decision => Decision { ..decision, granted: [] })
+}
+
+// The same budgets, but with every choice off and no grants.
 pub fn with_budgets_alone(run: Run) -> Run {
+  replay(run, decision => Decision { budget: decision.budget })
+}
+
+// The same years again, with each decision as `revise` has it.
+fn replay(run: Run, revise: fn(Decision) -> Decision) -> Run {
   var other = Run(run.seed, run.start)
-  for year in run.years { other.advance(Decision { budget: year.decision.budget }) }
+  for year in run.years { other.advance(revise(year.decision)) }
 
   other
 }

@@ -13,10 +13,7 @@ import ./town { Town }
 pub fn write(run: Run) -> Text {
   var text = "{run.seed}"
   for year in run.years {
-    text.add("-{year.decision.budget}")
-    if year.decision.choices.counts_traffic { text.add("t") }
-    if year.decision.choices.seals_with_whats_left { text.add("s") }
-    if year.decision.choices.promise is some(promise) { text.add("w{promise.years}") }
+    text.add("-{year.decision.budget}{write_choices(year.decision.choices)}")
     for street in year.decision.granted { text.add(".{street}") }
   }
 
@@ -42,19 +39,31 @@ fn read_decision(text: Str) -> Decision? {
   var granted = List<Int>()
   for street in parts[1..] { granted.push(try street.to_int()) }
 
-  (switches, wait) = parts[0].cut('w')
-  funding = switches.strip_suffix("s") else switches
-  budget = funding.strip_suffix("t") else funding
-  var choices = Choices {
-    counts_traffic: funding.ends_with("t"),
-    seals_with_whats_left: switches.ends_with("s"),
+  // The budget ends at the first letter, which starts the choices.
+  head = parts[0]
+  end = head.bytes.find_where(byte => byte is 'a'..='z') else head.size
+  budget = try Budget.of(try head[..end].to_int())
+  Decision { budget, granted, choices: try read_choices(head[end..]) }
+}
+
+fn write_choices(choices: Choices) -> Text {
+  var letters = ""
+  if choices.counts_traffic { letters.add("t") }
+  if choices.seals_with_whats_left { letters.add("s") }
+  if choices.promise is some(promise) { letters.add("w{promise.years}") }
+  letters
+}
+
+// Letters only count if they're just what those choices are written as, so none can be repeated,
+// unknown or out of order.
+fn read_choices(letters: Str) -> Choices? {
+  choices = Choices {
+    counts_traffic: letters.has('t'),
+    seals_with_whats_left: letters.has('s'),
+    promise: Promise.all.first_where(promise => letters.ends_with("w{promise.years}")),
   }
 
-  if wait is some(years) {
-    choices.promise = try Promise.all.first_where(promise => "{promise.years}" == years)
-  }
-
-  Decision { budget: try Budget.of(try budget.to_int()), granted, choices }
+  if write_choices(choices) == letters { choices } else { none }
 }
 
 fn was_possible(decision: Decision, run: Run) -> Bool {

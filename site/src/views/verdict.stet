@@ -90,15 +90,26 @@ fn scores_of(class: Class) -> Pair {
 fn cost_of_choices(run: Run) -> List<Pair> {
   (chosen, plain) = (results_of(run), results_of(hindsight.with_budgets_alone(run)))
   [
-    Pair { name: "Average score", first: chosen.0, second: plain.0 },
-    Pair { name: "Rough driving", first: chosen.1, second: plain.1 },
-    Pair { name: "Most years that a street was poor or failed", first: chosen.2, second: plain.2 },
+    Pair { name: "Average score", first: chosen.score, second: plain.score },
+    Pair { name: "Rough driving", first: chosen.rough_driving, second: plain.rough_driving },
+    Pair {
+      name: "Most years that a street was poor or failed",
+      first: chosen.most_bad_years,
+      second: plain.most_bad_years,
+    },
   ]
 }
 
-fn results_of(run: Run) -> (Text, Text, Text) {
+// How Sealbury ended a run, as the report writes it.
+data Results { score: Text, rough_driving: Text, most_bad_years: Text }
+
+fn results_of(run: Run) -> Results {
   ours = standing(run, :upkeep, run.years.size)
-  ("{ours.score}", "{ours.rough_driving}%", "{hindsight.most_bad_years(run)?.years else 0}")
+  Results {
+    score: "{ours.score}",
+    rough_driving: "{ours.rough_driving}%",
+    most_bad_years: "{hindsight.most_bad_years(run)?.years else 0}",
+  }
 }
 
 fn headline(lead: Int) -> Text {
